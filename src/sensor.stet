@@ -1,0 +1,52 @@
+// The camera's sensor. It counts light in whole numbers, so sums are exact in any order.
+
+pub type Side = Int where 1 <= it <= 16_384
+pub type Count = Int where 0 <= it <= 1 << 60
+pub type Channel = red | green | blue
+
+pub data Counts { red: Count = 0, green: Count = 0, blue: Count = 0 }
+
+// Light that arrives at one pixel. Pixels are numbered row by row, from the top left.
+pub data Hit { pixel: Size, counts: Counts }
+
+// A count would pass its limit. It isn't capped there, since exposures would no longer add up.
+pub data Overflow {}
+
+pub type Sensor {
+  pub readonly width: Side,
+  pub readonly height: Side,
+  pub readonly pixels: List<Counts>,
+}
+  claim @pixels.size == @width * @height
+
+pub fn Counts.of(self, channel: Channel) -> Count {
+  match channel {
+    :red => @red
+    :green => @green
+    :blue => @blue
+  }
+}
+
+fn Counts.plus(self, other: Counts) -> Counts {
+  Counts {
+    red: Count.of(@red + other.red) else fail Overflow {},
+    green: Count.of(@green + other.green) else fail Overflow {},
+    blue: Count.of(@blue + other.blue) else fail Overflow {},
+  }
+}
+
+// Returns a sensor that has seen no light.
+pub fn Sensor.new(width: Side, height: Side) -> Sensor {
+  Sensor { width, height, pixels: List.filled(width * height, Counts {}) }
+}
+
+pub fn Sensor.collect(edit self, hits: [Hit]) {
+  for hit in hits { @pixels[hit.pixel] = @pixels[hit.pixel].plus(hit.counts) }
+}
+
+// Adds another exposure to this one.
+pub fn Sensor.add(edit self, other: Sensor) {
+  require other.width == @width, other.height == @height
+
+  for pixel, counts in other.pixels { @pixels[pixel] = @pixels[pixel].plus(counts) }
+}
