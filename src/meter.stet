@@ -1,0 +1,37 @@
+// Chooses the exposure, as a white point: the least count that burns a pixel out.
+import ./sensor { Counts }
+
+type Thousandths = Decimal(3)
+pub type Percent = Thousandths where 0 <= it <= 100, "must be 0 to 100"
+pub type White = Int where 1 <= it <= (1 << 60) + 1
+
+// The average pixel is kept this many times darker than white, so that a night looks like one.
+const night_contrast = 40
+
+// Returns the brightest exposure that keeps the night dark and burns at most `burn` percent.
+pub fn white_point(light: [Counts], burn: Percent) -> White {
+  protect_highlights(light, night_white(light), allowed_pixels(light.size, burn))
+}
+
+fn allowed_pixels(pixels: Size, burn: Percent) -> Size { Int(i128(pixels) * burn.units / 100_000) }
+
+fn night_white(light: [Counts]) -> White {
+  average = light.sum(counts => F64(peak(counts))) / F64(max(light.size, 1))
+  (average * F64(night_contrast)).to_int_clamped(1, 1 << 60)
+}
+
+// Raises the white point from `wanted` by as little as leaves at most `allowed` pixels burned.
+fn protect_highlights(light: [Counts], wanted: White, allowed: Size) -> White {
+  if burned(light, wanted) <= allowed { return wanted }
+  var too_low: White = wanted, safe: White = (1 << 60) + 1
+  while too_low + 1 < safe {
+    middle = too_low + (safe - too_low) / 2
+    if burned(light, middle) <= allowed { safe = middle } else { too_low = middle }
+  }
+
+  safe
+}
+
+fn burned(light: [Counts], white: Int) -> Int { light.count(counts => peak(counts) >= white) }
+
+fn peak(counts: Counts) -> Int { max(counts.red, max(counts.green, counts.blue)) }

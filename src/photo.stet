@@ -1,0 +1,45 @@
+// Develops raw counts into a picture.
+import ./meter { Percent, White }
+import ./sensor { Count, Sensor, Side }
+
+// How strongly the highlights are compressed, as film's are, to leave room for the dull sparks.
+const shoulder = 3.0
+
+pub data Pixel { red: u8, green: u8, blue: u8 }
+
+pub data Photo { width: Side, height: Side, white: White, pixels: List<Pixel> }
+
+pub fn develop(raw: Sensor, burn: Percent) -> Photo {
+  light = raw.pixels
+  white = meter.white_point(light, burn)
+  pixels = light.map(counts => Pixel {
+    red: level(counts.red, white),
+    green: level(counts.green, white),
+    blue: level(counts.blue, white),
+  })
+
+  Photo { width: raw.width, height: raw.height, white, pixels }
+}
+
+// 255 is kept for counts that reach white, so rounding never burns a pixel that the meter saved.
+fn level(count: Count, white: White) -> u8 {
+  if count >= white { return 255 }
+  share = F64(count) / F64(white)
+  compressed = share * (1.0 + shoulder) / (1.0 + shoulder * share)
+  u8((to_srgb(compressed) * 255.0).round().to_int_clamped(0, 254))
+}
+
+fn to_srgb(linear: F64) -> F64 {
+  if linear <= 0.0031308 { 12.92 * linear } else { 1.055 * linear.pow(1.0 / 2.4) - 0.055 }
+}
+
+pub fn Photo.burned_pixels(self) -> Int {
+  @pixels.count(pixel => pixel.red == 255 or pixel.green == 255 or pixel.blue == 255)
+}
+
+// Returns the picture as a binary PPM file.
+pub fn Photo.ppm(self) -> List<u8> {
+  var file = "P6\n{@width} {@height}\n255\n".into_bytes()
+  for pixel in @pixels { file.extend([pixel.red, pixel.green, pixel.blue]) }
+  file
+}
