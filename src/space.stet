@@ -1,0 +1,43 @@
+// Points and directions. Lengths are in meters, and y is up.
+import vectors
+
+pub type Vec = vectors.Vec3<F64>
+
+// These are how a scene file gives a position and a size.
+pub type Coordinate = F64 where -10_000.0 <= it <= 10_000.0, "must be -10000 to 10000"
+pub type Point = [Coordinate; 3]
+pub type Length = F64 where 0.001 <= it <= 10_000.0, "must be 0.001 to 10000"
+
+pub const zero = vec(0.0, 0.0, 0.0)
+pub const up = vec(0.0, 1.0, 0.0)
+
+pub fn vec(x: F64, y: F64, z: F64) -> Vec { vectors.vec3(x, y, z) }
+
+pub fn vec_of(point: Point) -> Vec { vec(point[0], point[1], point[2]) }
+
+// Whether two points are far enough apart for the line between them to have a direction.
+pub fn are_apart(a: Point, b: Point) -> Bool { (vec_of(b) - vec_of(a)).length() >= 0.001 }
+
+// Three unit vectors at right angles.
+pub data Frame { right: Vec, up: Vec, forward: Vec }
+
+// Returns the frame that faces this way with its right axis level.
+pub fn Frame.facing(direction: Vec) -> Frame {
+  forward = direction.normalize() else panic("a direction has a length")
+  right = up.cross(forward).normalize() else vec(1.0, 0.0, 0.0)
+  Frame { right, up: forward.cross(right), forward }
+}
+
+pub fn Frame.to_local(self, v: Vec) -> Vec { vec(v.dot(@right), v.dot(@up), v.dot(@forward)) }
+
+pub fn Frame.to_world(self, v: Vec) -> Vec { @right * v.x + @up * v.y + @forward * v.z }
+
+test "a frame that faces along z is the world's own" {
+  expect Frame.facing(vec(0.0, 0.0, 2.0)).to_world(vec(1.0, 2.0, 3.0)) == vec(1.0, 2.0, 3.0)
+}
+
+test "a frame can face straight up" {
+  frame = Frame.facing(up)
+  expect frame.to_local(up) == vec(0.0, 0.0, 1.0)
+  expect frame.to_world(frame.to_local(vec(1.0, 2.0, 3.0))) == vec(1.0, 2.0, 3.0)
+}
