@@ -1,4 +1,6 @@
 // Points and directions. Lengths are in meters, and y is up.
+import math { tau }
+import random
 import vectors
 
 pub type Vec = vectors.Vec3<F64>
@@ -17,6 +19,16 @@ pub fn vec_of(point: Point) -> Vec { vec(point[0], point[1], point[2]) }
 
 // Whether two points are far enough apart for the line between them to have a direction.
 pub fn are_apart(a: Point, b: Point) -> Bool { (vec_of(b) - vec_of(a)).length() >= 0.001 }
+
+// Returns a unit vector within `angle` of the z axis. Every such direction is as likely.
+pub fn random_in_cone(edit rng: random.Rng, angle: F64) -> Vec {
+  z = 1.0 - rng.float() * (1.0 - angle.cos())
+  turn = rng.float() * tau
+  reach = (1.0 - z * z).sqrt()
+  vec(reach * turn.cos(), reach * turn.sin(), z)
+}
+
+pub fn random_direction(edit rng: random.Rng) -> Vec { random_in_cone(edit rng, tau / 2.0) }
 
 // Three unit vectors at right angles.
 pub data Frame { right: Vec, up: Vec, forward: Vec }

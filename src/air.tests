@@ -1,0 +1,36 @@
+const fire = Column { at: [0.0, 0.0, 0.0], radius: 0.5, height: 4.0, lift: 3.0, twist: 1.0 }
+
+test "a wind with no swirl is the same everywhere" (at: Point, seconds: u16) {
+  air = Air(Wind { velocity: [2.0, 0.0, -1.0] }, [], 1)
+  expect air.velocity(vec_of(at), F64(seconds)) == vec(2.0, 0.0, -1.0)
+}
+
+test "a column lifts and turns the air near its axis, and no air far from it" {
+  air = Air(Wind {}, [fire], 1)
+  expect air.velocity(space.zero, 0.0) == vec(0.0, 3.0, 0.0)
+  expect 0.0 < air.velocity(vec(0.0, 4.0, 0.0), 0.0).y < 1.5
+  expect air.velocity(vec(0.354, 0.0, 0.0), 0.0).z.abs().is_near(1.0, 0.01)
+
+  far = each(vec(5.0, 1.0, 0.0), vec(0.0, 20.0, 0.0), vec(0.0, -3.0, 0.0))
+  expect air.velocity(far, 0.0).length() < 1e-6
+}
+
+test "a column leans downwind" {
+  air = Air(Wind { velocity: [1.0, 0.0, 0.0] }, [fire], 1)
+  expect air.velocity(vec(0.5, 2.0, 0.0), 0.0).y > 2.0 * air.velocity(vec(-0.5, 2.0, 0.0), 0.0).y
+}
+
+test "eddies are about as fast as the swirl, and air doesn't pile up in them" (seed: u32) {
+  air = Air(Wind { swirl: 2.0 }, [], seed)
+  var rng = random.new(seed), squares = 0.0
+  for _ in 0..200 {
+    at = space.random_direction(edit rng) * 50.0
+    squares += air.velocity(at, 1.0).length_squared()
+    outflow = [vec(1e-5, 0.0, 0.0), vec(0.0, 1e-5, 0.0), vec(0.0, 0.0, 1e-5)].sum(
+      step => (air.velocity(at + step, 1.0) - air.velocity(at - step, 1.0)).dot(step) / 2e-10
+    )
+    expect outflow.abs() < 1e-5
+  }
+
+  expect 1.5 < (squares / 200.0).sqrt() < 2.5
+}
