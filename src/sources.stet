@@ -1,0 +1,93 @@
+// Where sparks come from.
+import json { Json }
+import random
+import ./air { Speed }
+import ./shutter { Seconds, Thousandths, Tick, ticks_per_second }
+import ./space { Frame, Point, Vec, vec_of }
+
+pub const longest_life = 30 * ticks_per_second
+
+pub type Share = F64 where 0.0 <= it <= 1.0, "must be 0 to 1"
+pub type Brightness = F64 where 0.0 <= it <= 1000.0, "must be 0 to 1000"
+type Life = Thousandths where 0.001 <= it <= 30, "must be 0.001 to 30"
+type Rate = F64 where 0.0 <= it <= 100_000.0, "must be 0 to 100000"
+type Spread = F64 where 0.0 <= it <= 180.0, "must be 0 to 180"
+type Radius = F64 where 0.0 <= it <= 10_000.0, "must be 0 to 10000"
+type FallSpeed = F64 where 0.01 <= it <= 1000.0, "must be 0.01 to 1000"
+type Direction = Point where space.are_apart(it, [0.0, 0.0, 0.0]), "must not be zero"
+
+// README.md says what each field means.
+pub data Source {
+  at: Point,
+  radius: Radius = 0.0,
+  toward: Direction = [0.0, 1.0, 0.0],
+  spread: Spread = 30.0,
+  speed: Speed = 2.0,
+  rate: Rate = 100.0,
+  start: Seconds = 0,
+  stop: Seconds? = none,
+  life: Life = 2,
+  heat: Share = 1.0,
+  brightness: Brightness = 1.0,
+  fall_speed: FallSpeed = 2.0,
+  bounce: Share = 0.4,
+  split: Share = 0.1,
+  flicker: Share = 0.3,
+} where start <= (stop else start), "it can't stop before it starts"
+
+pub Source is Json
+
+// A spark at the start of tick `now`. It has gone out by tick `dies`.
+pub data Spark {
+  now: Int,
+  dies: Int,
+  position: Vec,
+  velocity: Vec,
+  heat: F64,  // from 1 for yellow to 0 for dull red
+  power: F64,
+  fall_speed: F64,
+  bounce: F64,
+  split: F64,
+  flicker: F64,
+  generation: Int = 0,  // how many splits it has come through
+  seed: u64,
+}
+
+// Returns the sparks that start at this tick. Each tick of each source has random numbers of its
+// own, so they don't depend on which other ticks an exposure looks at.
+pub fn born_at(sources: [Source], seed: Int, tick: Tick) -> List<Spark> {
+  var born = List<Spark>()
+  for index, source in sources {
+    if not source.is_running(tick) { continue }
+    var rng = random.stream(seed, (index + 1) * (shutter.end_of_time + 1) + tick)
+    count =
+      (source.rate * shutter.tick_seconds + rng.float()).to_int() else panic("rates are finite")
+    for _ in 0..count { born.push(source.emit(tick, edit rng)) }
+  }
+
+  born
+}
+
+fn Source.is_running(self, tick: Tick) -> Bool {
+  @start.units <= tick and (@stop is not some(stop) or tick < stop.units)
+}
+
+// Most sparks are small, and a few large ones burn brighter and longer, and fall faster.
+fn Source.emit(self, tick: Tick, edit rng: random.Rng) -> Spark {
+  size = rng.float().powi(2)
+  life = F64(@life.units) * (0.25 + 0.45 * size + 0.3 * rng.float())
+  heading = space.random_in_cone(edit rng, @spread.to_radians())
+  Spark {
+    now: tick,
+    dies: tick + life.ceil().to_int_clamped(1, @life.units),
+    position: vec_of(@at) + space.random_direction(edit rng) * @radius * rng.float().cbrt(),
+    velocity: Frame.facing(vec_of(@toward)).to_world(heading) * @speed * (0.4 + 0.6 * rng.float()),
+    heat: @heat * (0.8 + 0.2 * rng.float()),
+    power: @brightness * (0.1 + 0.9 * size * size),
+    fall_speed: @fall_speed * (0.6 + 0.8 * size),
+    bounce: @bounce,
+    split: @split,
+    flicker: @flicker,
+    seed: rng.next(),
+  }
+}
