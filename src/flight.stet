@@ -1,0 +1,120 @@
+// Follows a spark, and the pieces that it splits into, until they have all gone out. Nothing here
+// knows of the camera or the shutter.
+import math { tau }
+import random
+import ./air { Air }
+import ./obstacles { Obstacles }
+import ./shapes { Contact, Segment }
+import ./shutter { tick_seconds }
+import ./sources { Spark }
+import ./space { Vec }
+
+// What a spark does during one tick.
+pub data Step {
+  tick: Int,
+  path: Segment,
+  heat: F64,
+  power: F64,
+  glint: F64,  // how many times brighter than usual it is, as it tumbles or bursts
+  seed: u64,
+}
+
+const gravity = 9.81
+const skin = 1e-4  // A spark stops this far short of a solid, so that rounding can't put it inside.
+const grip = 0.3  // the friction between a spark and a solid
+const hard_impact = 2.0  // A spark that strikes at this speed may shatter.
+const last_generation = 2  // Pieces of pieces don't split again.
+const burst_flash = 25.0  // A spark is this much brighter in the tick in which it splits.
+
+pub fn follow(spark: Spark, air: Air, obstacles: Obstacles) -> List<Step> {
+  var steps = List<Step>(), waiting: List<Spark> = [spark]
+  while waiting.pop() is some(next) { waiting.append(fly(next, air, obstacles, edit steps)) }
+  steps
+}
+
+// Adds one spark's steps, and returns the pieces that it splits into, if any.
+fn fly(start: Spark, air: Air, obstacles: Obstacles, edit steps: List<Step>) -> List<Spark> {
+  var spark = start, rng = random.new(start.seed)
+  can_split = start.generation < last_generation
+  fuse = if can_split and rng.chance(start.split) { 0.3 + 0.5 * rng.float() } else { 1.0 }
+  tumbling = tau * (8.0 + 40.0 * rng.float()) * tick_seconds
+  while spark.now < spark.dies {
+    before = spark
+    impact = advance(edit spark, air, obstacles, edit rng) else break
+    age = F64(before.now - start.now)
+    splits = age >= fuse * F64(start.dies - start.now)
+      or (can_split and impact >= hard_impact and rng.chance(start.split))
+    glint = if splits { burst_flash } else { 1.0 + start.flicker * (tumbling * age).sin() }
+    steps.push(Step {
+      tick: before.now,
+      path: Segment { from: before.position, to: spark.position },
+      heat: before.heat,
+      power: before.power,
+      glint,
+      seed: rng.next(),
+    })
+
+    if splits { return pieces_of(spark, edit rng) }
+  }
+
+  []
+}
+
+// Moves the spark on by one tick. Returns the speed at which it struck a solid, which is 0 if it
+// didn't, or none if it's inside one, and so is smothered.
+fn advance(edit spark: Spark, air: Air, obstacles: Obstacles, edit rng: random.Rng) -> F64? {
+  // Drag draws the spark toward the velocity that it would settle at, falling through this air.
+  settled =
+    air.velocity(spark.position, F64(spark.now) * tick_seconds) - space.up * spark.fall_speed
+  spark.velocity =
+    settled + (spark.velocity - settled) * (-gravity * tick_seconds / spark.fall_speed).exp()
+  spark.heat *= 1.0 - 1.0 / F64(spark.dies - spark.now)
+  spark.now += 1
+
+  path = Segment { from: spark.position, to: spark.position + spark.velocity * tick_seconds }
+  contact = obstacles.first_contact(path) else {
+    spark.position = path.to
+    return 0.0
+  }
+
+  if contact.normal == space.zero { return none }
+  spark.position = path.at(max(contact.fraction - skin / (path.to - path.from).length(), 0.0))
+  rebound(edit spark, contact, edit rng)
+}
+
+// Returns the speed of the impact. Surfaces are a little rough, and each touch costs the spark a
+// twentieth of its remaining life, so one that comes to rest soon goes out.
+fn rebound(edit spark: Spark, contact: Contact, edit rng: random.Rng) -> F64 {
+  impact = -spark.velocity.dot(contact.normal)
+  sliding = spark.velocity + contact.normal * impact
+  slide = sliding.normalize_or_zero() * max(sliding.length() - grip * impact, 0.0)
+  leaving = slide + scattered(contact.normal, edit rng) * impact * spark.bounce
+  excess = leaving.length() / spark.velocity.length()
+  spark.velocity = if excess > 1.0 { leaving / excess } else { leaving }
+  spark.dies -= (spark.dies - spark.now) / 20
+  impact
+}
+
+fn scattered(normal: Vec, edit rng: random.Rng) -> Vec {
+  (normal + space.random_direction(edit rng) * 0.4).normalize_or_zero()
+}
+
+// The pieces share the spark's power. They're smaller, so they fall slower and go out sooner.
+fn pieces_of(spark: Spark, edit rng: random.Rng) -> List<Spark> {
+  count = 3 + rng.below(3)
+  kick = 1.0 + 0.4 * spark.velocity.length()
+  var pieces = List<Spark>()
+  for _ in 0..count {
+    pieces.push(Spark {
+      ..spark,
+      dies: spark.now + (spark.dies - spark.now) / (2 + rng.below(5)),
+      velocity: spark.velocity + space.random_direction(edit rng) * kick,
+      power: spark.power / F64(count),
+      fall_speed: spark.fall_speed * 0.7,
+      generation: spark.generation + 1,
+      seed: rng.next(),
+    })
+  }
+
+  pieces
+}
