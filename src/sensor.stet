@@ -1,4 +1,5 @@
 // The camera's sensor. It counts light in whole numbers, so sums are exact in any order.
+import ./space { Vec }
 
 pub type Side = Int where 1 <= it <= 16_384
 pub type Count = Int where 0 <= it <= 1 << 60
@@ -26,6 +27,13 @@ pub fn Counts.of(self, channel: Channel) -> Count {
     :blue => @blue
   }
 }
+
+// Rounds an amount of red, green and blue light to whole counts.
+pub fn Counts.rounded(light: Vec) -> Counts {
+  Counts { red: to_count(light.x), green: to_count(light.y), blue: to_count(light.z) }
+}
+
+fn to_count(light: F64) -> Count { (light + 0.5).to_int(0, 1 << 60) else fail Overflow {} }
 
 fn Counts.plus(self, other: Counts) -> Counts {
   Counts {
