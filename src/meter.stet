@@ -1,9 +1,11 @@
 // Chooses the exposure, as a white point: the least count that burns a pixel out.
 import ./sensor { Counts }
 
-type Thousandths = Decimal(3)
+pub type Thousandths = Decimal(3)
 pub type Percent = Thousandths where 0 <= it <= 100, "must be 0 to 100"
 pub type White = Int where 1 <= it <= (1 << 60) + 1
+
+pub const usual_burn: Percent = 0.5
 
 // The average pixel is kept this many times darker than white, so that a night looks like one.
 const night_contrast = 40

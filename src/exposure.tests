@@ -1,0 +1,81 @@
+import ./scene { Scene }
+import ./solids { Solid }
+import ./air
+
+type EarlyTick = Int where 0 <= it <= 300
+
+// Sparks swirl, strike the ground and split, partly behind a post and partly out of focus.
+const forge = """
+  \{
+    "camera": \{"at": [0, 0.2, -1], "look_at": [0, 0.1, 0], "width": 24, "height": 16, "aperture": 0.2},
+    "wind": \{"swirl": 1},
+    "sources": [
+      \{"at": [0, 0.1, 0], "spread": 180, "speed": 5, "rate": 60, "life": 0.15, "split": 0.5}
+    ],
+    "solids": [
+      \{"shape": "ground"},
+      \{"shape": "pole", "from": [0.1, 0, -0.2], "to": [0.1, 1, -0.2], "radius": 0.05}
+    ]
+  }
+  """
+
+fn forge_with(seed: Int) -> Scene { Scene { ..scene.read(forge), seed } }
+
+fn between(world: World, opens: Tick, closes: Tick) -> Sensor {
+  expose(world, Shutter { opens, closes })
+}
+
+// Follows every spark since time began, on one sensor, and skips nothing.
+fn plain_exposure(world: World, opens: Tick, closes: Tick) -> Sensor {
+  var raw = Sensor(world.lens.width, world.lens.height)
+  for birth in 0..closes + 10 {
+    for spark in sources.born_at(world.sources, world.seed, birth) {
+      for step in flight.follow(spark, world.air, world.obstacles) {
+        if step.tick < opens or step.tick >= closes { continue }
+        raw.collect(trails.hits_of(step, world.lens, world.obstacles))
+      }
+    }
+  }
+
+  raw
+}
+
+test "an exposure is the same as a plain one" (seed: Int, opens: EarlyTick, length: u8) {
+  world = forge_with(seed).world()
+  expect between(world, opens, opens + length) == plain_exposure(world, opens, opens + length)
+}
+
+test "two back-to-back exposures add up to one long one" (seed: Int, a: EarlyTick, b: u8, c: u8) {
+  world = forge_with(seed).world()
+  var sum = between(world, a, a + b)
+  sum.add(between(world, a + b, a + b + c))
+  expect sum == between(world, a, a + b + c)
+}
+
+test "sparks add light only between their source's start and their own end" {
+  var timed = forge_with(1)
+  timed.sources[0] = sources.Source { ..timed.sources[0], start: 1, stop: 1.2, rate: 1000.0 }
+  world = timed.world()
+  dark = Sensor(24, 16)
+  expect between(world, 0, 1000) == dark and between(world, 1000, 1001) != dark
+  expect between(world, 1200, 1350) != dark and between(world, 1350, 9000) == dark
+  expect between(world, 1100, 1100) == dark
+}
+
+test "a spark that was born long before the shutter opened still adds light" {
+  var slow = forge_with(1)
+  slow.wind = air.Wind {}
+  slow.sources = [
+    sources.Source { at: [0.0, 0.4, 0.0], rate: 1000.0, stop: 0.01, life: 30, fall_speed: 0.01 },
+  ]
+  world = slow.world()
+  expect between(world, 15_000, 15_010) != Sensor(24, 16)
+  expect between(world, 15_000, 15_010) == plain_exposure(world, 15_000, 15_010)
+}
+
+test "no light comes from sparks behind a wall" (seed: Int) {
+  var walled = forge_with(seed)
+  wall = solids.Bar { from: [-99.0, 0.0, -0.1], to: [99.0, 0.0, -0.1], width: 0.001, depth: 99.0 }
+  walled.solids.push(Solid.beam(wall))
+  expect between(walled.world(), 0, 300) == Sensor(24, 16)
+}

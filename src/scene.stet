@@ -1,0 +1,82 @@
+// A scene as its file gives it, and the world that's built from that.
+import json { Json }
+import ./air { Air, Column, Wind }
+import ./lens { Lens }
+import ./meter { Percent }
+import ./obstacles { Obstacles }
+import ./sensor { Side }
+import ./shutter { Seconds, Shutter }
+import ./solids { Solid }
+import ./sources { Source }
+import ./space { Frame, Length, Point, vec_of }
+
+pub type Aperture = F64 where 0.0 <= it <= 10.0, "must be 0 to 10"
+type View = F64 where 1.0 <= it <= 160.0, "must be 1 to 160"
+
+// README.md says what each field means.
+pub data Scene {
+  seed: Int = 1,
+  camera: Camera,
+  wind: Wind = Wind {},
+  columns: List<Column> = [],
+  sources: List<Source> = [],
+  solids: List<Solid> = [],
+}
+
+pub data Camera {
+  at: Point,
+  look_at: Point,
+  view: View = 40.0,
+  width: Side = 1200,
+  height: Side = 800,
+  focus: Length? = none,
+  aperture: Aperture = 0.03,
+  open: Seconds = 0,
+  shutter: Seconds = 4,
+  burn: Percent = meter.usual_burn,
+} where space.are_apart(at, look_at), "it must look at a point at least 1 mm away"
+
+pub Scene is Json
+
+// All that an exposure depends on, apart from its shutter.
+pub data World { seed: Int, lens: Lens, air: Air, obstacles: Obstacles, sources: List<Source> }
+
+pub fn read(file: [u8]) -> Scene { json.decode_strict<Scene>(file) }
+
+pub fn Scene.world(self) -> World {
+  World {
+    seed: @seed,
+    lens: @camera.lens(),
+    air: Air(@wind, @columns, @seed),
+    obstacles: Obstacles(@solids.flat_map(solid => solid.shapes())),
+    sources: @sources,
+  }
+}
+
+pub fn Scene.shutter(self) -> Shutter { Shutter(@camera.open, @camera.shutter) }
+
+fn Camera.lens(self) -> Lens {
+  toward = vec_of(@look_at) - vec_of(@at)
+  Lens {
+    at: vec_of(@at),
+    frame: Frame.facing(toward),
+    width: @width,
+    height: @height,
+    focal_pixels: lens.focal_pixels(@height, @view),
+    focus: @focus else toward.length(),
+    radius: @aperture / 2.0,
+  }
+}
+
+test "a camera focuses on what it looks at, unless it's told otherwise" {
+  file = `{"camera": {"at": [0, 0, 0], "look_at": [0, 3, 4]}}`
+  expect read(file).world().lens.focus == 5.0
+  expect read(file.replace("}}", `, "focus": 2}}`)).world().lens.focus == 2.0
+}
+
+test "a misspelled field is refused" {
+  expect read(`{"camera": {"at": [0, 0, 0], "look_at": [0, 0, 1], "shuter": 2}}`) fails json.Error {
+    path: "camera.shuter",
+    ..,
+  }
+}
