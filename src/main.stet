@@ -1,4 +1,5 @@
 // The command: its options, its files and its messages.
+import bytes
 import cli
 import io
 import scan
@@ -18,7 +19,16 @@ data Options {
 }
 
 type Command =
-  | shoot(scene: cli.File, Dials)  // make a scene's photograph, as a PPM
+  | shoot(scene: cli.File, Dials, Metering)  // make a scene's photograph, as a PPM
+  | expose(scene: cli.File, Dials)           // make a scene's raw counts
+  | add(raws: Raws)                          // add up raw counts
+  | develop(raw: cli.File, Metering)         // make a photograph from raw counts
+
+type Raws = List<cli.File> where it.size > 0
+
+data Metering {
+  burn: Percent?,  // the share of pixels that may burn out
+}
 
 // Each of these overrides the scene's own setting.
 data Dials {
@@ -29,10 +39,10 @@ data Dials {
   width: Side?,         // the picture's width
   height: Side?,        // the picture's height
   seed: Int?,           // which sparks and eddies
-  burn: Percent?,       // the share of pixels that may burn out
 }
 
 Options is cli.Cli { out as "-o --out FILE", command as "COMMAND" }
+Metering is cli.Cli { burn as "--burn PERCENT" }
 
 Dials is cli.Cli {
   open as "--open SECONDS"
@@ -41,7 +51,6 @@ Dials is cli.Cli {
   aperture as "--aperture METERS"
   width as "--width PIXELS"
   height as "--height PIXELS"
-  burn as "--burn PERCENT"
 }
 
 // Input that can't be used, with the message for the user.
@@ -62,10 +71,18 @@ fn main() -> u8 {
 
 fn run(command: Command, out: Path?) {
   match command {
-    :shoot(file, dials) => {
+    :shoot(file, dials, metering) => {
       setup = dials.applied_to(read_scene(file, out))
-      write_photo(exposure.expose(setup.world(), setup.shutter()), setup.camera.burn, out)
+      raw = exposure.expose(setup.world(), setup.shutter())
+      write_photo(raw, metering.burn else setup.camera.burn, out)
     }
+    :expose(file, dials) => {
+      setup = dials.applied_to(read_scene(file, out))
+      write_raw(exposure.expose(setup.world(), setup.shutter()), out)
+    }
+    :add(files) => write_raw(add_raws(files, out), out)
+    :develop(file, metering) =>
+      write_photo(read_raw(file, out), metering.burn else meter.usual_burn, out)
   }
 }
 
@@ -82,7 +99,6 @@ fn Dials.applied_to(self, take setup: Scene) -> Scene {
       aperture: @aperture else camera.aperture,
       width: @width else camera.width,
       height: @height else camera.height,
-      burn: @burn else camera.burn,
     },
   }
 }
@@ -107,6 +123,28 @@ fn read_scene(file: cli.File, out: Path?) -> Scene {
     fail Refusal { message: "{file.text()}{line}: {e}" }
   }
 }
+
+fn read_raw(file: cli.File, out: Path?) -> Sensor {
+  bytes.try_decode<Sensor>(read_input(file, out))
+    else fail Refusal { message: "{file.text()} isn't a whole file of raw counts" }
+}
+
+fn add_raws(files: Raws, out: Path?) -> Sensor {
+  var sum = read_raw(files[0], out)
+  for file in files[1..] {
+    raw = read_raw(file, out)
+    if raw.width != sum.width or raw.height != sum.height {
+      sizes = "{raw.width} by {raw.height}, but {files[0].text()} is {sum.width} by {sum.height}"
+      fail Refusal { message: "{file.text()} is {sizes}" }
+    }
+
+    sum.add(raw)
+  }
+
+  sum
+}
+
+fn write_raw(raw: Sensor, out: Path?) { io.save_or_print(out, add => add(bytes.encode(raw))) }
 
 fn write_photo(raw: Sensor, burn: Percent, out: Path?) {
   picture = photo.develop(raw, burn)

@@ -83,3 +83,40 @@ test "the scene is never overwritten" with scenarios {
 test "whatever fails, the photograph is whole or missing" with scenarios {
   with_tool(() => check_all_or_nothing("shoot scene.json --shutter 0.02 -o out"))
 }
+
+test "back-to-back raw files add up to the long one, and develop as it's shot" with scenarios {
+  with_tool(() => {
+    first = output_of("expose scene.json --shutter 0.077", "first")
+    second = output_of("expose scene.json --open 0.077 --shutter 0.123", "second")
+    long = output_of("expose scene.json")
+    expect first != long and second != long
+    expect output_of("add first second", "sum") == long
+    expect output_of("develop sum") == output_of("shoot scene.json")
+    expect output_of("develop sum --burn 0") == output_of("shoot scene.json --burn 0")
+  })
+}
+
+test "raw files that are cut short, or that don't fit together, are refused" with scenarios {
+  with_tool(() => {
+    wide = output_of("expose scene.json", "wide")
+    _ = output_of("expose scene.json --width 10 --height 20", "tall")
+    expect run_command("add wide tall") == refused("tall is 10 by 20, but wide is 20 by 10")
+    expect run_command("add wide wide -o wide")
+      == refused("wide is an input, so it can't be the output too")
+
+    write_file("cut", wide[..wide.size - 1])
+    expect run_command("develop cut") == refused("cut isn't a whole file of raw counts")
+    expect run_command("add scene.json") == refused("scene.json isn't a whole file of raw counts")
+  })
+}
+
+test "a sum that the sensor can't count is refused" with scenarios {
+  var full = Sensor(1, 1)
+  full.collect([sensor.Hit { pixel: 0, counts: sensor.Counts { red: 1 << 60 } }])
+  with_tool(() => {
+    write_file("full", bytes.encode(full))
+    expect run_command("develop full -o out").exit_code == 0
+    expect run_command("add full full")
+      == refused("a pixel has more light than the sensor can count")
+  })
+}

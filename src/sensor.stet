@@ -1,4 +1,5 @@
 // The camera's sensor. It counts light in whole numbers, so sums are exact in any order.
+import bytes { Bytes }
 import ./space { Vec }
 
 pub type Side = Int where 1 <= it <= 16_384
@@ -19,6 +20,9 @@ pub type Sensor {
   pub readonly pixels: List<Counts>,
 }
   claim @pixels.size == @width * @height
+
+// A file of raw counts is a saved sensor.
+pub Sensor is Bytes { is_saved = true }
 
 pub fn Counts.of(self, channel: Channel) -> Count {
   match channel {

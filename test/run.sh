@@ -24,3 +24,11 @@ burned() {
 [ "$(burned none.ppm)" -eq 0 ]
 "$PROGRAM" shoot scene.json --burn 0.1 -o some.ppm
 [ "$(burned some.ppm)" -eq 60 ]
+
+"$PROGRAM" expose scene.json --shutter 1.234 -o first.raw
+"$PROGRAM" expose scene.json --open 1.234 --shutter 2.766 -o second.raw
+"$PROGRAM" expose scene.json -o long.raw
+"$PROGRAM" add first.raw second.raw -o sum.raw
+cmp sum.raw long.raw
+"$PROGRAM" develop sum.raw -o developed.ppm
+cmp developed.ppm saved.ppm
