@@ -1,0 +1,35 @@
+import ./shapes { Shape }
+import ./solids { Solid }
+
+const lamp = Lamp { at: [0.0, 2.0, 0.0], color: [8.0, 4.0, 0.0], radius: 0.001 }
+const down = vec(0.0, -1.0, 0.0)
+
+fn ground() -> List<Shape> { Solid.ground(solids.Ground {}).shapes() }
+
+test "the sky fades from its horizon to its zenith" {
+  dusk = Lighting { sky: Sky { horizon: [1.0, 0.0, 0.0], zenith: [0.0, 0.0, 1.0] }, lamps: [] }
+  expect dusk.seen(space.zero, vec(1.0, 0.0, 0.0), Obstacles([])) == vec(1.0, 0.0, 0.0)
+  expect (dusk.seen(space.zero, space.up, Obstacles([])) - vec(0.0, 0.0, 1.0)).length() < 0.01
+}
+
+test "a lamp lights the ground, except in a shadow" {
+  lit = Lighting { sky: Sky {}, lamps: [lamp] }
+  eye = vec(0.0, 0.5, 0.0)
+  expect lit.seen(eye, down, Obstacles(ground())).x.is_near(reflectance * 8.0 / (4.0 * pi), 1e-5)
+
+  ball = Shape.ball(shapes.Ball { center: space.up, radius: 0.2 })
+  expect lit.seen(eye, down, Obstacles(ground() + [ball])) == space.zero
+}
+
+test "haze adds up the lamp's light along the line of sight, as far as the first solid" {
+  hazy = Lighting { sky: Sky { haze: 0.5 }, lamps: [lamp] }
+  stepped = List.filled_by(1000, i => 0.005 / (1.0 + (3.0 - (F64(i) + 0.5) * 0.005).powi(2))).sum()
+  seen = hazy.seen(vec(1.0, 5.0, 0.0), down, Obstacles(ground()))
+  surface = hazy.surface(vec(1.0, clearance, 0.0), space.up, Obstacles(ground()))
+  expect (seen - surface).x.is_near(stepped * 8.0 * 0.5 / (4.0 * pi), 1e-5)
+}
+
+test "it's dark inside a solid" {
+  hazy = Lighting { sky: Sky { zenith: [1.0, 1.0, 1.0], haze: 0.5 }, lamps: [lamp] }
+  expect hazy.seen(down, space.up, Obstacles(ground())) == space.zero
+}
