@@ -1,5 +1,6 @@
-// Gathers the light of every spark that's alight while the shutter is open.
+// Gathers the light that arrives while the shutter is open, from the backdrop and from every spark.
 import parallel
+import ./backdrop
 import ./flight
 import ./scene { World }
 import ./sensor { Sensor }
@@ -11,7 +12,9 @@ import ./trails
 const workers = 4
 
 pub fn expose(world: World, shutter: Shutter) -> Sensor {
-  var raw = Sensor(world.lens.width, world.lens.height)
+  rates = backdrop.counts_each_tick(world)
+  var raw =
+    Sensor.steady(world.lens.width, world.lens.height, rates, shutter.closes - shutter.opens)
   for part in parallel.filled_by(workers, worker => expose_share(world, shutter, worker)) {
     raw.add(part)
   }

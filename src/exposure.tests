@@ -1,6 +1,7 @@
 import ./scene { Scene }
 import ./solids { Solid }
 import ./air
+import ./lighting
 
 type EarlyTick = Int where 0 <= it <= 300
 
@@ -46,10 +47,18 @@ test "an exposure is the same as a plain one" (seed: Int, opens: EarlyTick, leng
 }
 
 test "two back-to-back exposures add up to one long one" (seed: Int, a: EarlyTick, b: u8, c: u8) {
-  world = forge_with(seed).world()
+  world = Scene { ..forge_with(seed), sky: lighting.Sky { zenith: [0.0, 0.01, 0.03] } }.world()
   var sum = between(world, a, a + b)
   sum.add(between(world, a + b, a + b + c))
   expect sum == between(world, a, a + b + c)
+}
+
+test "the sky adds the same counts in every tick" {
+  world =
+    Scene { ..forge_with(1), sources: [], sky: lighting.Sky { zenith: [0.0, 0.0, 1.0] } }.world()
+  rate = between(world, 5, 6).pixels[0].blue
+  expect rate > 0 and between(world, 70, 100).pixels[0].blue == 30 * rate
+  expect between(world, 70, 70) == Sensor(24, 16)
 }
 
 test "sparks add light only between their source's start and their own end" {

@@ -2,6 +2,7 @@
 import json { Json }
 import ./air { Air, Column, Wind }
 import ./lens { Lens }
+import ./lighting { Lamp, Lighting, Sky }
 import ./meter { Percent }
 import ./obstacles { Obstacles }
 import ./sensor { Side }
@@ -17,6 +18,8 @@ type View = F64 where 1.0 <= it <= 160.0, "must be 1 to 160"
 pub data Scene {
   seed: Int = 1,
   camera: Camera,
+  sky: Sky = Sky {},
+  lamps: List<Lamp> = [],
   wind: Wind = Wind {},
   columns: List<Column> = [],
   sources: List<Source> = [],
@@ -39,7 +42,14 @@ pub data Camera {
 pub Scene is Json
 
 // All that an exposure depends on, apart from its shutter.
-pub data World { seed: Int, lens: Lens, air: Air, obstacles: Obstacles, sources: List<Source> }
+pub data World {
+  seed: Int,
+  lens: Lens,
+  lighting: Lighting,
+  air: Air,
+  obstacles: Obstacles,
+  sources: List<Source>,
+}
 
 pub fn read(file: [u8]) -> Scene { json.decode_strict<Scene>(file) }
 
@@ -47,6 +57,7 @@ pub fn Scene.world(self) -> World {
   World {
     seed: @seed,
     lens: @camera.lens(),
+    lighting: Lighting { sky: @sky, lamps: @lamps },
     air: Air(@wind, @columns, @seed),
     obstacles: Obstacles(@solids.flat_map(solid => solid.shapes())),
     sources: @sources,

@@ -2,6 +2,10 @@
 import bytes { Bytes }
 import ./space { Vec }
 
+// The red counts that a yellow spark of power 1 gives in one tick, from a meter away. It's large so
+// that a dull and distant spark still counts once it's spread over a disk.
+pub const counts_per_tick = 1e10
+
 pub type Side = Int where 1 <= it <= 16_384
 pub type Count = Int where 0 <= it <= 1 << 60
 pub type Channel = red | green | blue
@@ -47,9 +51,22 @@ fn Counts.plus(self, other: Counts) -> Counts {
   }
 }
 
+fn Counts.times(self, n: Size) -> Counts {
+  Counts { red: product(@red, n), green: product(@green, n), blue: product(@blue, n) }
+}
+
+fn product(count: Count, n: Size) -> Count { Count.of(i128(count) * n) else fail Overflow {} }
+
 // Returns a sensor that has seen no light.
 pub fn Sensor.new(width: Side, height: Side) -> Sensor {
   Sensor { width, height, pixels: List.filled(width * height, Counts {}) }
+}
+
+// Returns a sensor whose pixels have counted steadily at these rates for some ticks.
+pub fn Sensor.steady(width: Side, height: Side, rates: [Counts], ticks: Size) -> Sensor {
+  require rates.size == width * height
+
+  Sensor { width, height, pixels: rates.map(rate => rate.times(ticks)) }
 }
 
 pub fn Sensor.collect(edit self, hits: [Hit]) {

@@ -4,13 +4,9 @@ import vectors
 import ./flight { Step }
 import ./lens { Lens, Place, Spiral }
 import ./obstacles { Obstacles }
-import ./sensor { Counts, Hit }
+import ./sensor { Counts, Hit, counts_per_tick }
 import ./shapes { Segment }
 import ./space { Vec, vec }
-
-// The red counts that a yellow spark of power 1 gives in one tick, from a meter away. It's large so
-// that a dull and distant spark still counts once it's spread over a disk.
-const counts_per_tick = 1e10
 
 const nearest_depth = 0.01  // A spark that's nearer to the lens than this isn't seen.
 const most_rays = 50_000    // A larger disk has the same light, and is only grainier.
