@@ -1,4 +1,5 @@
 // Develops raw counts into a picture.
+import ./halo
 import ./meter { Percent, White }
 import ./sensor { Count, Sensor, Side }
 
@@ -10,7 +11,7 @@ pub data Pixel { red: u8, green: u8, blue: u8 }
 pub data Photo { width: Side, height: Side, white: White, pixels: List<Pixel> }
 
 pub fn develop(raw: Sensor, burn: Percent) -> Photo {
-  light = raw.pixels
+  light = halo.with_halos(raw)
   white = meter.white_point(light, burn)
   pixels = light.map(counts => Pixel {
     red: level(counts.red, white),

@@ -1,0 +1,57 @@
+// Scatters a little of each pixel's light around it, as film does, so that bright places glow. It's
+// part of developing, and never touches the raw counts.
+import ./sensor { Count, Counts, Sensor }
+import ./space { Vec, vec }
+
+// `reach` is a share of the picture's height, and `share` is a share of the light.
+data Halo { reach: F64, share: F64 }
+
+const halos = [Halo { reach: 0.003, share: 0.1 }, Halo { reach: 0.025, share: 0.06 }]
+
+pub fn with_halos(raw: Sensor) -> List<Counts> {
+  sharp = raw.pixels.map(counts => vec(F64(counts.red), F64(counts.green), F64(counts.blue)))
+  var light = copy sharp
+  for halo in halos {
+    soft = blurred(sharp, raw.width, raw.height, halo.reach * F64(raw.height))
+    for pixel in 0..light.size { light[pixel] += (soft[pixel] - sharp[pixel]) * halo.share }
+  }
+
+  light.map(mix => Counts { red: nearest(mix.x), green: nearest(mix.y), blue: nearest(mix.z) })
+}
+
+// A mix of counts can be outside their range only by a rounding error.
+fn nearest(mix: F64) -> Count { mix.round().to_int_clamped(0, 1 << 60) }
+
+// One round makes a diamond, and two make nearly a circle.
+fn blurred(take light: List<Vec>, width: Int, height: Int, reach: F64) -> List<Vec> {
+  carry = (-1.0 / reach).exp()
+  for _ in 0..2 {
+    for row in 0..height { smear(edit light[row * width..(row + 1) * width], 1, carry) }
+    smear(edit light, width, carry)
+  }
+
+  light
+}
+
+// Mixes each item with the one that's `stride` before it, and then with the one as far after it.
+fn smear(edit light: [Vec], stride: Int, carry: F64) {
+  for at in stride..light.size { light[at] = light[at].mix(light[at - stride], carry) }
+  for at in reverse stride..light.size {
+    light[at - stride] = light[at - stride].mix(light[at], carry)
+  }
+}
+
+test "a point of light keeps its total, and glows evenly around itself" {
+  var raw = Sensor(81, 81)
+  middle = 40 * 81 + 40
+  raw.collect([sensor.Hit { pixel: middle, counts: Counts { red: 1_000_000_000 } }])
+  reds = with_halos(raw).map(counts => F64(counts.red))
+  expect reds.sum().is_near(1e9, 1e4) and reds[middle] > 0.8e9
+  expect reds[middle + 3] > reds[middle + 6] > 0.0
+  expect reds[middle + each(-3, 3 * 81, -3 * 81)].is_near(reds[middle + 3], 1.0)
+}
+
+test "an even picture stays as it is" {
+  raw = Sensor.steady(3, 50, List.filled(150, Counts { green: 7, blue: 1 << 60 }), 1)
+  expect with_halos(raw) == raw.pixels
+}
