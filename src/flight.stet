@@ -24,7 +24,8 @@ const skin = 1e-4  // A spark stops this far short of a solid, so that rounding 
 const grip = 0.3  // the friction between a spark and a solid
 const hard_impact = 2.0  // A spark that strikes at this speed may shatter.
 const last_generation = 2  // Pieces of pieces don't split again.
-const burst_flash = 25.0  // A spark is this much brighter in the tick in which it splits.
+const burst_flash = 80.0  // A spark is this much brighter in the tick in which it splits.
+const flare = 3.0  // Its pieces give this much more light than it did, from their fresh surfaces.
 
 pub fn follow(spark: Spark, air: Air, obstacles: Obstacles) -> List<Step> {
   var steps = List<Step>(), waiting: List<Spark> = [spark]
@@ -36,7 +37,7 @@ pub fn follow(spark: Spark, air: Air, obstacles: Obstacles) -> List<Step> {
 fn fly(start: Spark, air: Air, obstacles: Obstacles, edit steps: List<Step>) -> List<Spark> {
   var spark = start, rng = random.new(start.seed)
   can_split = start.generation < last_generation
-  fuse = if can_split and rng.chance(start.split) { 0.3 + 0.5 * rng.float() } else { 1.0 }
+  fuse = if can_split and rng.chance(start.split) { 0.15 + 0.5 * rng.float() } else { 1.0 }
   tumbling = tau * (8.0 + 40.0 * rng.float()) * tick_seconds
   while spark.now < spark.dies {
     before = spark
@@ -99,7 +100,7 @@ fn scattered(normal: Vec, edit rng: random.Rng) -> Vec {
   (normal + space.random_direction(edit rng) * 0.4).normalize_or_zero()
 }
 
-// The pieces share the spark's power. They're smaller, so they fall slower and go out sooner.
+// The pieces share the flared spark's power. Being smaller, they fall slower and go out sooner.
 fn pieces_of(spark: Spark, edit rng: random.Rng) -> List<Spark> {
   count = 3 + rng.below(3)
   kick = 1.0 + 0.4 * spark.velocity.length()
@@ -109,7 +110,7 @@ fn pieces_of(spark: Spark, edit rng: random.Rng) -> List<Spark> {
       ..spark,
       dies: spark.now + (spark.dies - spark.now) / (2 + rng.below(5)),
       velocity: spark.velocity + space.random_direction(edit rng) * kick,
-      power: spark.power / F64(count),
+      power: spark.power * flare / F64(count),
       fall_speed: spark.fall_speed * 0.7,
       generation: spark.generation + 1,
       seed: rng.next(),

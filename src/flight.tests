@@ -50,7 +50,7 @@ test "pieces start where their spark ended, and share its power" (seed: u64) {
   var steps = List<Step>()
   pieces = fly(Spark { ..ember, split: 1.0, seed }, still_air(), open_space(), edit steps)
   last = steps.last() else panic("it flew")
-  expect 3 <= pieces.size <= 5 and pieces.sum(piece => piece.power).is_near(1.0, 1e-12)
+  expect 3 <= pieces.size <= 5 and pieces.sum(piece => piece.power).is_near(flare, 1e-12)
   for piece in pieces {
     expect piece.now == last.tick + 1 and piece.position == last.path.to
     expect piece.heat < last.heat and piece.dies <= ember.dies

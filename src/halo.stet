@@ -12,7 +12,7 @@ pub fn with_halos(raw: Sensor) -> List<Counts> {
   sharp = raw.pixels.map(counts => vec(F64(counts.red), F64(counts.green), F64(counts.blue)))
   var light = copy sharp
   for halo in halos {
-    soft = blurred(sharp, raw.width, raw.height, halo.reach * F64(raw.height))
+    soft = blurred(copy sharp, raw.width, raw.height, halo.reach * F64(raw.height))
     for pixel in 0..light.size { light[pixel] += (soft[pixel] - sharp[pixel]) * halo.share }
   }
 

@@ -8,7 +8,7 @@ pub type White = Int where 1 <= it <= (1 << 60) + 1
 pub const usual_burn: Percent = 0.5
 
 // The average pixel is kept this many times darker than white, so that a night looks like one.
-const night_contrast = 40
+const night_contrast = 30
 
 // Returns the brightest exposure that keeps the night dark and burns at most `burn` percent.
 pub fn white_point(light: [Counts], burn: Percent) -> White {
