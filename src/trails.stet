@@ -1,40 +1,43 @@
 // Turns one step of a spark into light on the sensor, by sending rays from it to the lens.
-import math { tau }
-import vectors
+import math { pi, tau }
+import vectors { vec2 }
 import ./flight { Step }
 import ./lens { Lens, Place, Spiral }
 import ./obstacles { Obstacles }
 import ./sensor { Counts, Hit, counts_per_tick }
-import ./shapes { Segment }
+import ./shapes { Segment, Shape }
 import ./space { Vec, vec }
 
-const nearest_depth = 0.01  // A spark that's nearer to the lens than this isn't seen.
-const most_rays = 50_000    // A larger disk has the same light, and is only grainier.
+const nearest_depth = 0.01   // A spark that's nearer to the lens than this isn't seen.
+const least_disk = 3.0       // A blur of this radius in pixels is drawn as a disk.
+const most_samples = 50_000  // A longer streak has the same light, and is only grainier.
 
 // Adding this over and over spreads the rays evenly through the tick.
 const silver_fraction = 0.4142135623730951
 
+// A step as the camera sees it. Only the `nearby` shapes could hide any of it.
+data Streak { step: Step, lens: Lens, local: Segment, light: Vec, nearby: List<Shape> }
+
 pub fn hits_of(step: Step, lens: Lens, obstacles: Obstacles) -> List<Hit> {
   local = Segment { from: lens.to_local(step.path.from), to: lens.to_local(step.path.to) }
   if min(local.from.z, local.to.z) < nearest_depth { return [] }
-  rays = rays_needed(local, step.glint, lens) else return []
-  light = color(step.heat) * step.power * step.glint * counts_per_tick
-    / (local.at(0.5).length_squared() * F64(rays))
+  start = lens.project(local.from, Place.zero())
+  end = lens.project(local.to, Place.zero())
+  reach = max(lens.blur(local.from.z).abs(), lens.blur(local.to.z).abs()) + 0.5
+  if is_outside(start.min(end), start.max(end), reach, lens) { return [] }
 
   // Every ray stays within this margin of the line from the step's middle to the lens's.
   margin = max(lens.radius, (step.path.to - step.path.from).length() / 2.0)
   nearby = obstacles.near(Segment { from: step.path.at(0.5), to: lens.at }, margin)
+  brightness = step.power * step.glint * counts_per_tick / local.at(0.5).length_squared()
+  streak = Streak { step, lens, local, light: color(step.heat) * brightness, nearby }
 
-  var hits = List<Hit>(), moment = F64(step.seed >> 32) / 4_294_967_296.0
-  hits.reserve(4 * rays)
-  for aperture in Spiral(rays, F64(step.seed & 0xffff) / 65_536.0 * tau) {
-    moment = (moment + silver_fraction).floor_mod(1.0)
-    ray = Segment { from: step.path.at(moment), to: lens.point_on(aperture) }
-    if nearby.any(shape => shape.contact(ray) is not none) { continue }
-    spread(light, lens.project(local.at(moment), aperture), lens, edit hits)
-  }
+  length = (end - start).length()
+  blur = least_blur(local, lens)
+  if blur >= least_disk { return streak.as_disks(samples(1.0 + 4.0 * length / blur)) }
 
-  hits
+  // The rays of successive steps fill each other's gaps, but a flash has to be smooth by itself.
+  streak.as_rays(samples(3.0 + 12.0 * reach * length + 0.3 * reach * reach * max(step.glint, 1.0)))
 }
 
 // Returns a spark's light as red, green and blue, from yellow at a heat of 1 to dull red near 0.
@@ -42,24 +45,78 @@ fn color(heat: F64) -> Vec {
   vec(1.0, 0.015 + 0.6 * heat * heat, 0.1 * heat.powi(4)) * (0.9 * heat * heat + 0.1 * heat.sqrt())
 }
 
-// Returns enough rays to fill the step's streak smoothly, or none if it's outside the picture.
-fn rays_needed(local: Segment, glint: F64, lens: Lens) -> Int? {
-  start = lens.project(local.from, Place.zero())
-  end = lens.project(local.to, Place.zero())
-  reach = max(lens.blur(local.from.z).abs(), lens.blur(local.to.z).abs()) + 0.5
-  low = start.min(end)
-  high = start.max(end)
-  if high.x < -reach or high.y < -reach { return none }
-  if low.x > F64(lens.width) + reach or low.y > F64(lens.height) + reach { return none }
+fn is_outside(low: Place, high: Place, reach: F64, lens: Lens) -> Bool {
+  high.x < -reach
+    or high.y < -reach
+    or low.x > F64(lens.width) + reach
+    or low.y > F64(lens.height) + reach
+}
 
-  // The disks of successive steps overlap, so each needs to be dense only if it's a flash.
-  wanted = 3.0 + 12.0 * reach * (end - start).length() + 0.3 * reach * reach * max(glint, 1.0)
-  wanted.to_int_clamped(1, most_rays)
+fn least_blur(local: Segment, lens: Lens) -> F64 {
+  (first, last) = (lens.blur(local.from.z), lens.blur(local.to.z))
+  crosses_focus = first * last <= 0.0
+  if crosses_focus { 0.0 } else { min(first.abs(), last.abs()) }
+}
+
+fn samples(wanted: F64) -> Int { wanted.to_int_clamped(1, most_samples) }
+
+// Whether a solid is between the spark, at this fraction of its tick, and this part of the lens.
+fn Streak.is_hidden(self, moment: F64, aperture: Place) -> Bool {
+  @nearby.any(shape => {
+    shape.contact(Segment { from: @step.path.at(moment), to: @lens.point_on(aperture) }) is not none
+  })
+}
+
+// Draws a nearly sharp spark, by rays that are spread over the aperture and over the tick.
+fn Streak.as_rays(self, count: Int) -> List<Hit> {
+  light = @light / F64(count)
+  var hits = List<Hit>(), moment = F64(@step.seed >> 32) / 4_294_967_296.0
+  hits.reserve(4 * count)
+  for aperture in Spiral(count, F64(@step.seed & 0xffff) / 65_536.0 * tau) {
+    moment = (moment + silver_fraction).floor_mod(1.0)
+    if @is_hidden(moment, aperture) { continue }
+    spread(light, @lens.project(@local.at(moment), aperture), @lens, edit hits)
+  }
+
+  hits
+}
+
+// Draws a blurred spark as a row of disks, with one ray for each of their pixels.
+fn Streak.as_disks(self, count: Int) -> List<Hit> {
+  var hits = List<Hit>()
+  for disk in 0..count {
+    moment = (F64(disk) + 0.5) / F64(count)
+    center = @lens.project(@local.at(moment), Place.zero())
+    blur = @lens.blur(@local.at(moment).z)
+    radius = blur.abs()
+    light = @light / (F64(count) * pi * (radius * radius + 1.0 / 12.0))  // The rim adds the 1/12.
+    (top, bottom) = covered(center.y, radius, @lens.height)
+    (left, right) = covered(center.x, radius, @lens.width)
+    for y in top..bottom {
+      for x in left..right {
+        offset = vec2(F64(x) + 0.5 - center.x, center.y - F64(y) - 0.5)
+        distance = offset.length()
+        cover = min(radius + 0.5 - distance, 1.0)
+        if cover <= 0.0 or @is_hidden(moment, offset / max(distance, radius).copysign(blur)) {
+          continue
+        }
+
+        hits.push(Hit { pixel: y * @lens.width + x, counts: Counts.rounded(light * cover) })
+      }
+    }
+  }
+
+  hits
+}
+
+// Returns the range of rows or columns that a disk reaches, and that are in the picture.
+fn covered(center: F64, radius: F64, size: Int) -> (Int, Int) {
+  ((center - radius).to_int_clamped(0, size), (center + radius + 1.0).to_int_clamped(0, size))
 }
 
 // Shares a ray's light among the four pixels whose centers are around it.
 fn spread(light: Vec, place: Place, lens: Lens, edit hits: List<Hit>) {
-  corner = (place - vectors.vec2(0.5, 0.5)).map(F64.floor)
+  corner = (place - vec2(0.5, 0.5)).map(F64.floor)
   left = corner.x.to_int(-1, lens.width - 1) else return
   top = corner.y.to_int(-1, lens.height - 1) else return
   for y in max(top, 0)..min(top + 2, lens.height) {

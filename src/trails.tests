@@ -41,13 +41,20 @@ test "a spark in focus lights one pixel, by the inverse square of its distance" 
 }
 
 test "a spark out of focus spreads its light into an even disk" {
-  raw = seen(flash_at(vec(0.0, 0.0, 2.0)))
-  expect total_red(raw).is_near(1e10 / 4.0, 1e3)
+  raw = seen(Step { ..flash_at(vec(0.0, 0.0, 2.0)), power: 1.0, glint: 1.0 })
+  expect (total_red(raw) / (1e10 / 4.0)).is_near(1.0, 0.005)
   for pixel, counts in raw.pixels {
     distance = F64(pixel % 41 - 20).hypot(F64(pixel / 41 - 20))
-    if distance < 8.5 { expect 0.85 < F64(counts.red) / (1e10 / 4.0 / 314.16) < 1.15 }
-    if distance > 11.5 { expect counts == Counts {} }
+    if distance < 9.5 {
+      expect 0.999 < F64(counts.red) / (1e10 / 4.0 / 314.16) < 1.001
+    }
+
+    if distance > 10.5 { expect counts == Counts {} }
   }
+}
+
+test "a slightly blurred spark keeps all of its light" {
+  expect total_red(seen(flash_at(vec(0.0, 0.0, 5.0)))).is_near(1e10 / 25.0, 1e3)
 }
 
 test "a fast spark draws an unbroken streak" {
@@ -59,21 +66,27 @@ test "a fast spark draws an unbroken streak" {
 }
 
 test "a solid hides a spark that's behind it, and not one in front" {
-  spark = flash_at(vec(0.0, 0.0, 3.0))
-  expect seen(spark, wall(-50.0, 2.99)) == Sensor(41, 41)
-  expect seen(spark, wall(-50.0, 3.01)) == seen(spark)
+  depth = each(3.0, 4.0, 5.0, 9.0)
+  spark = flash_at(vec(0.0, 0.0, depth))
+  expect seen(spark, wall(-50.0, depth - 0.01)) == Sensor(41, 41)
+  expect seen(spark, wall(-50.0, depth + 0.01)) == seen(spark)
 }
 
 test "an edge that hides half of the lens cuts the disk in half" {
-  raw = seen(flash_at(vec(0.0, 0.0, 2.0)), wall(0.0, 1.0))
+  raw = seen(flash_at(vec(0.005, 0.0, 2.0)), wall(0.0025, 1.0))
   expect (total_red(raw) / (1e10 / 4.0)).is_near(0.5, 0.01)
   expect red_at(raw, 15, 20) == 0.0 and red_at(raw, 25, 20) > 0.0
+}
+
+test "an edge that hides half of the lens dims a sharp spark by half" {
+  raw = seen(Step { ..flash_at(vec(0.0, 0.0, 4.0)), power: 0.001, glint: 1000.0 }, wall(0.0, 1.0))
+  expect (red_at(raw, 20, 20) / (1e10 / 16.0)).is_near(0.5, 0.03)
 }
 
 // A ball on the plane of focus has a sharp outline, which no light from behind it may cross.
 test "no light lands inside a silhouette" (seed: u32) {
   var rng = random.new(seed)
-  from = vec(0.0, 0.0, 8.0) + space.random_direction(edit rng) * 0.8
+  from = vec(0.0, 0.0, 6.0 + 2.0 * rng.float()) + space.random_direction(edit rng) * 0.8
   path = Segment { from, to: from + space.random_direction(edit rng) * rng.float() }
   ball = Shape.ball(shapes.Ball { center: vec(0.0, 0.0, 4.0), radius: 0.2 })
   for pixel, counts in seen(Step { ..flash_at(from), path }, [ball]).pixels {
