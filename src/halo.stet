@@ -9,6 +9,8 @@ data Halo { reach: F64, share: F64 }
 const halos = [Halo { reach: 0.003, share: 0.1 }, Halo { reach: 0.025, share: 0.06 }]
 
 pub fn with_halos(raw: Sensor) -> List<Counts> {
+  claim result.size == raw.pixels.size
+
   sharp = raw.pixels.map(counts => vec(F64(counts.red), F64(counts.green), F64(counts.blue)))
   var light = copy sharp
   for halo in halos {

@@ -10,8 +10,22 @@ pub const usual_burn: Percent = 0.5
 // The average pixel is kept this many times darker than white, so that a night looks like one.
 const night_contrast = 30
 
+pub spec fn reaches(counts: Counts, white: Int) -> Bool {
+  counts.red >= white or counts.green >= white or counts.blue >= white
+}
+
+pub spec fn is_within(part: Int, whole: Int, burn: Percent) -> Bool {
+  part * 100_000 <= whole * burn.units  // A percent has 1000 units.
+}
+
 // Returns the brightest exposure that keeps the night dark and burns at most `burn` percent.
 pub fn white_point(light: [Counts], burn: Percent) -> White {
+  claim is_within(light.count(counts => reaches(counts, result)), light.size, burn)
+
+  // The highlights never make the picture darker than they have to.
+  claim result == night_white(light)
+    or not is_within(light.count(counts => reaches(counts, result - 1)), light.size, burn)
+
   protect_highlights(light, night_white(light), allowed_pixels(light.size, burn))
 }
 
@@ -24,9 +38,14 @@ fn night_white(light: [Counts]) -> White {
 
 // Raises the white point from `wanted` by as little as leaves at most `allowed` pixels burned.
 fn protect_highlights(light: [Counts], wanted: White, allowed: Size) -> White {
+  claim burned(light, result) <= allowed
+  claim result == wanted or burned(light, result - 1) > allowed
+
   if burned(light, wanted) <= allowed { return wanted }
   var too_low: White = wanted, safe: White = (1 << 60) + 1
   while too_low + 1 < safe {
+    invariant too_low < safe and burned(light, safe) <= allowed < burned(light, too_low)
+
     middle = too_low + (safe - too_low) / 2
     if burned(light, middle) <= allowed { safe = middle } else { too_low = middle }
   }
@@ -34,6 +53,10 @@ fn protect_highlights(light: [Counts], wanted: White, allowed: Size) -> White {
   safe
 }
 
-fn burned(light: [Counts], white: Int) -> Int { light.count(counts => peak(counts) >= white) }
+fn burned(light: [Counts], white: Int) -> Int {
+  claim result == light.count(counts => reaches(counts, white))
+
+  light.count(counts => peak(counts) >= white)
+}
 
 fn peak(counts: Counts) -> Int { max(counts.red, max(counts.green, counts.blue)) }

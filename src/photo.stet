@@ -10,7 +10,12 @@ pub data Pixel { red: u8, green: u8, blue: u8 }
 
 pub data Photo { width: Side, height: Side, white: White, pixels: List<Pixel> }
 
+spec fn is_burned(pixel: Pixel) -> Bool { max(pixel.red, max(pixel.green, pixel.blue)) == 255 }
+
 pub fn develop(raw: Sensor, burn: Percent) -> Photo {
+  claim result.pixels.size == raw.width * raw.height
+  claim meter.is_within(result.pixels.count(is_burned), result.pixels.size, burn)
+
   light = halo.with_halos(raw)
   white = meter.white_point(light, burn)
   pixels = light.map(counts => Pixel {
@@ -24,6 +29,8 @@ pub fn develop(raw: Sensor, burn: Percent) -> Photo {
 
 // 255 is kept for counts that reach white, so rounding never burns a pixel that the meter saved.
 fn level(count: Count, white: White) -> u8 {
+  claim (result == 255) == (count >= white)
+
   if count >= white { return 255 }
   share = F64(count) / F64(white)
   compressed = share * (1.0 + shoulder) / (1.0 + shoulder * share)
