@@ -28,18 +28,34 @@ const burst_flash = 80.0  // A spark is this much brighter in the tick in which 
 const flare = 3.0  // Its pieces give this much more light than it did, from their fresh surfaces.
 
 pub fn follow(spark: Spark, air: Air, obstacles: Obstacles) -> List<Step> {
+  claim every step in result { spark.now <= step.tick < spark.dies }
+
   var steps = List<Step>(), waiting: List<Spark> = [spark]
-  while waiting.pop() is some(next) { waiting.append(fly(next, air, obstacles, edit steps)) }
+  while waiting.pop() is some(next) {
+    invariant every step in steps { spark.now <= step.tick < spark.dies }
+    invariant every piece in waiting { spark.now <= piece.now and piece.dies <= spark.dies }
+
+    waiting.append(fly(next, air, obstacles, edit steps))
+  }
+
   steps
 }
 
 // Adds one spark's steps, and returns the pieces that it splits into, if any.
 fn fly(start: Spark, air: Air, obstacles: Obstacles, edit steps: List<Step>) -> List<Spark> {
+  claim steps.size >= old steps.size and identical(steps[..old steps.size], old steps)
+  claim every step in steps[old steps.size..] { start.now <= step.tick < start.dies }
+  claim every piece in result { start.now <= piece.now and piece.dies <= start.dies }
+
   var spark = start, rng = random.new(start.seed)
   can_split = start.generation < last_generation
   fuse = if can_split and rng.chance(start.split) { 0.15 + 0.5 * rng.float() } else { 1.0 }
   tumbling = tau * (8.0 + 40.0 * rng.float()) * tick_seconds
   while spark.now < spark.dies {
+    invariant start.now <= spark.now and spark.dies <= start.dies
+    invariant steps.size >= old steps.size and identical(steps[..old steps.size], old steps)
+    invariant every step in steps[old steps.size..] { start.now <= step.tick < start.dies }
+
     before = spark
     impact = advance(edit spark, air, obstacles, edit rng) else break
     age = F64(before.now - start.now)
@@ -64,6 +80,10 @@ fn fly(start: Spark, air: Air, obstacles: Obstacles, edit steps: List<Step>) -> 
 // Moves the spark on by one tick. Returns the speed at which it struck a solid, which is 0 if it
 // didn't, or none if it's inside one, and so is smothered.
 fn advance(edit spark: Spark, air: Air, obstacles: Obstacles, edit rng: random.Rng) -> F64? {
+  require spark.now < spark.dies
+
+  claim spark.now == old spark.now + 1 and spark.now <= spark.dies <= old spark.dies
+
   // Drag draws the spark toward the velocity that it would settle at, falling through this air.
   settled =
     air.velocity(spark.position, F64(spark.now) * tick_seconds) - space.up * spark.fall_speed
@@ -102,6 +122,10 @@ fn scattered(normal: Vec, edit rng: random.Rng) -> Vec {
 
 // The pieces share the flared spark's power. Being smaller, they fall slower and go out sooner.
 fn pieces_of(spark: Spark, edit rng: random.Rng) -> List<Spark> {
+  require spark.now <= spark.dies
+
+  claim every piece in result { piece.now == spark.now and piece.dies <= spark.dies }
+
   count = 3 + rng.below(3)
   kick = 1.0 + 0.4 * spark.velocity.length()
   var pieces = List<Spark>()

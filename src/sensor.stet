@@ -28,6 +28,18 @@ pub type Sensor {
 // A file of raw counts is a saved sensor.
 pub Sensor is Bytes { is_saved = true }
 
+// One of a sensor's counts.
+pub data Cell { pixel: Size, channel: Channel }
+
+// A pixel that isn't there counts nothing.
+pub spec fn count_in(pixels: [Counts], cell: Cell) -> Int {
+  if cell.pixel < pixels.size { pixels[cell.pixel].of(cell.channel) } else { 0 }
+}
+
+pub spec fn landing_in(hits: [Hit], cell: Cell) -> Int {
+  hits.sum(hit => if hit.pixel == cell.pixel { hit.counts.of(cell.channel) } else { 0 })
+}
+
 pub fn Counts.of(self, channel: Channel) -> Count {
   match channel {
     :red => @red
@@ -59,6 +71,9 @@ fn product(count: Count, n: Size) -> Count { Count.of(i128(count) * n) else fail
 
 // Returns a sensor that has seen no light.
 pub fn Sensor.new(width: Side, height: Side) -> Sensor {
+  claim result.width == width and result.height == height
+  claim every cell: Cell { count_in(result.pixels, cell) == 0 }
+
   Sensor { width, height, pixels: List.filled(width * height, Counts {}) }
 }
 
@@ -66,16 +81,41 @@ pub fn Sensor.new(width: Side, height: Side) -> Sensor {
 pub fn Sensor.steady(width: Side, height: Side, rates: [Counts], ticks: Size) -> Sensor {
   require rates.size == width * height
 
+  claim if succeeds { result.width == width and result.height == height }
+  claim if succeeds {
+    every cell: Cell {
+      count_in(result.pixels, cell) == count_in(rates, cell) * ticks
+    }
+  }
+
   Sensor { width, height, pixels: rates.map(rate => rate.times(ticks)) }
 }
 
 pub fn Sensor.collect(edit self, hits: [Hit]) {
-  for hit in hits { @pixels[hit.pixel] = @pixels[hit.pixel].plus(hit.counts) }
+  claim if succeeds {
+    every cell: Cell {
+      count_in(@pixels, cell) == count_in(old @pixels, cell) + landing_in(hits, cell)
+    }
+  }
+
+  for done, hit in hits {
+    invariant every cell: Cell {
+      count_in(@pixels, cell) == count_in(old @pixels, cell) + landing_in(hits[..done], cell)
+    }
+
+    @pixels[hit.pixel] = @pixels[hit.pixel].plus(hit.counts)
+  }
 }
 
 // Adds another exposure to this one.
 pub fn Sensor.add(edit self, other: Sensor) {
   require other.width == @width, other.height == @height
+
+  claim if succeeds {
+    every cell: Cell {
+      count_in(@pixels, cell) == count_in(old @pixels, cell) + count_in(other.pixels, cell)
+    }
+  }
 
   for pixel, counts in other.pixels { @pixels[pixel] = @pixels[pixel].plus(counts) }
 }

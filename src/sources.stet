@@ -56,6 +56,8 @@ pub data Spark {
 // Returns the sparks that start at this tick. Each tick of each source has random numbers of its
 // own, so they don't depend on which other ticks an exposure looks at.
 pub fn born_at(sources: [Source], seed: Int, tick: Tick) -> List<Spark> {
+  claim every spark in result { spark.now == tick and spark.dies <= tick + longest_life }
+
   var born = List<Spark>()
   for index, source in sources {
     if not source.is_running(tick) { continue }
