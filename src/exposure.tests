@@ -88,3 +88,18 @@ test "no light comes from sparks behind a wall" (seed: Int) {
   walled.solids.push(Solid.beam(wall))
   expect between(walled.world(), 0, 300) == Sensor(24, 16)
 }
+
+test "more light than the sensor can count is refused" {
+  var blinding = forge_with(1)
+  blinding.camera.aperture = 0.0
+  blinding.sources = [
+    sources.Source {
+      at: [0.0, 0.2, -0.98],
+      speed: 0.0,
+      rate: 9000.0,
+      life: 0.05,
+      brightness: 1000.0,
+    },
+  ]
+  expect between(blinding.world(), 0, 50) fails Overflow {}
+}
