@@ -103,3 +103,19 @@ test "more light than the sensor can count is refused" {
   ]
   expect between(blinding.world(), 0, 50) fails Overflow {}
 }
+
+// Only the amount of work is kept small here. Every other setting takes any value that a file may.
+test "any scene is exposed in parts as it is whole, or else is too bright" (
+  drawn: Scene,
+  source: sources.Source,
+) {
+  var any_scene = copy drawn
+  any_scene.camera.width = 3
+  any_scene.camera.height = 2
+  any_scene.sources = [sources.Source { ..source, rate: 500.0, start: 0, stop: none, life: 0.02 }]
+  world = any_scene.world()
+  whole = between(world, 0, 10) catch Overflow(_) { return }
+  var sum = between(world, 0, 4)
+  sum.add(between(world, 4, 10))
+  expect sum == whole
+}

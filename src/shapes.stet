@@ -31,7 +31,7 @@ fn Ball.contact(self, segment: Segment) -> Contact? {
   outside = start.length_squared() - @radius * @radius
   if outside <= 0.0 { return Contact { fraction: 0.0, normal: space.zero } }
   fraction = try first_root(step.length_squared(), start.dot(step), outside, 1.0)
-  Contact { fraction, normal: (start + step * fraction) / @radius }
+  Contact { fraction, normal: (start + step * fraction).normalize_or_zero() }
 }
 
 fn Block.contact(self, segment: Segment) -> Contact? {

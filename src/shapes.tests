@@ -77,3 +77,9 @@ test "a segment of no length touches a shape only from inside" {
   expect shape.contact(Segment { from: inside, to: inside })?.fraction == 0.0
   expect shape.contact(Segment { from: outside, to: outside }) is none
 }
+
+test "a tiny, distant ball still has a normal of length 1" {
+  speck = Ball { center: vec(0.0, 10_000.0, 0.0), radius: 0.001 }
+  contact = speck.contact(Segment { from: vec(0.0, -9999.3, 0.0), to: vec(0.0, 90_000.7, 0.0) })
+  expect (contact?.normal.length() else 0.0).is_near(1.0, 1e-12)
+}
