@@ -33,7 +33,21 @@ fn allowed_pixels(pixels: Size, burn: Percent) -> Size { Int(i128(pixels) * burn
 
 fn night_white(light: [Counts]) -> White {
   average = light.sum(counts => F64(peak(counts))) / F64(max(light.size, 1))
-  (average * F64(night_contrast)).to_int_clamped(1, 1 << 60)
+  max(average * F64(night_contrast), typical_highlight(light) / 2.0).to_int_clamped(1, 1 << 60)
+}
+
+// Returns the brightness at which most of the light is: a geometric mean, weighted by light. A few
+// trails on black cover less than may burn, and without this they would lose all of their color.
+fn typical_highlight(light: [Counts]) -> F64 {
+  var total = 0.0, logs = 0.0
+  for counts in light {
+    brightness = F64(peak(counts))
+    if brightness == 0.0 { continue }
+    total += brightness
+    logs += brightness * brightness.ln()
+  }
+
+  if total == 0.0 { 0.0 } else { (logs / total).exp() }
 }
 
 // Raises the white point from `wanted` by as little as leaves at most `allowed` pixels burned.

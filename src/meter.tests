@@ -19,6 +19,10 @@ test "an even picture stays dark, whatever may burn" {
   expect white_point(List.filled(10, Counts { blue: 50 }), 100) == 50 * night_contrast
 }
 
+test "a lone trail isn't brightened until all of it burns" {
+  expect 200 < white_point(night_with([1001, 501, 201]), 100) < 500
+}
+
 test "the darkest and the brightest pictures have a white point" {
   expect white_point(night_with([]), 0) == 1
   expect white_point(night_with([1 << 60]), 0) == (1 << 60) + 1
