@@ -82,6 +82,12 @@ test "a spark that was born long before the shutter opened still adds light" {
   expect between(world, 15_000, 15_010) == plain_exposure(world, 15_000, 15_010)
 }
 
+test "a source that lies on the ground isn't smothered" {
+  var low = forge_with(1)
+  low.sources = [sources.Source { at: [0.0, 0.0, 0.0], rate: 1000.0, life: 0.05 }]
+  expect between(low.world(), 0, 10) != Sensor(24, 16)
+}
+
 test "no light comes from sparks behind a wall" (seed: Int) {
   var walled = forge_with(seed)
   wall = solids.Bar { from: [-99.0, 0.0, -0.1], to: [99.0, 0.0, -0.1], width: 0.001, depth: 99.0 }

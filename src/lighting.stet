@@ -25,7 +25,7 @@ pub data Lighting { sky: Sky, lamps: List<Lamp> }
 
 const sight_range = 100_000.0
 const reflectance = 0.12  // Every solid is as dark as soil or bark.
-const clearance = 1e-4    // A shadow ray starts this far from its surface.
+const clearance = 1e-4    // A shadow ray stays this far from its surface, and from its lamp.
 
 // Returns the light that arrives at `from` out of a direction, which is a unit vector.
 pub fn Lighting.seen(self, from: Vec, direction: Vec, obstacles: Obstacles) -> Vec {
@@ -46,9 +46,10 @@ fn Sky.color(self, direction: Vec) -> Vec {
 fn Lighting.surface(self, point: Vec, normal: Vec, obstacles: Obstacles) -> Vec {
   var light = light_of(@sky.zenith) * (1.0 + normal.y) / 2.0
   for lamp in @lamps {
-    path = Segment { from: point, to: vec_of(lamp.at) }
-    toward = path.to - point
-    facing = normal.dot(toward.normalize_or_zero())
+    toward = vec_of(lamp.at) - point
+    heading = toward.normalize_or_zero()
+    path = Segment { from: point, to: vec_of(lamp.at) - heading * clearance }
+    facing = normal.dot(heading)
     if facing <= 0.0 or obstacles.first_contact(path) is not none { continue }
     light += light_of(lamp.color) * facing / (pi * (toward.length_squared() + lamp.radius.powi(2)))
   }

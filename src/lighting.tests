@@ -21,6 +21,11 @@ test "a lamp lights the ground, except in a shadow" {
   expect lit.seen(eye, down, Obstacles(ground() + [ball])) == space.zero
 }
 
+test "a lamp that lies on the ground lights what's above it" {
+  lit = Lighting { sky: Sky {}, lamps: [Lamp { ..lamp, at: [0.0, 0.0, 0.0] }] }
+  expect lit.surface(space.up, down, Obstacles(ground())).x > 0.0
+}
+
 test "haze adds up the lamp's light along the line of sight, as far as the first solid" {
   hazy = Lighting { sky: Sky { haze: 0.5 }, lamps: [lamp] }
   stepped = List.filled_by(1000, i => 0.005 / (1.0 + (3.0 - (F64(i) + 0.5) * 0.005).powi(2))).sum()

@@ -7,6 +7,9 @@ import ./space { Frame, Point, Vec, vec_of }
 
 pub const longest_life = 30 * ticks_per_second
 
+// A spark starts this far along its way, so that a source can lie right on a solid's surface.
+const head_start = 1e-4
+
 pub type Share = F64 where 0.0 <= it <= 1.0, "must be 0 to 1"
 pub type Brightness = F64 where 0.0 <= it <= 1000.0, "must be 0 to 1000"
 type Life = Thousandths where 0.001 <= it <= 30, "must be 0.001 to 30"
@@ -78,12 +81,14 @@ fn Source.is_running(self, tick: Tick) -> Bool {
 fn Source.emit(self, tick: Tick, edit rng: random.Rng) -> Spark {
   size = rng.float().powi(2)
   life = F64(@life.units) * (0.25 + 0.45 * size + 0.3 * rng.float())
-  heading = space.random_in_cone(edit rng, @spread.to_radians())
+  aim = space.random_in_cone(edit rng, @spread.to_radians())
+  heading = Frame.facing(vec_of(@toward)).to_world(aim)
+  origin = vec_of(@at) + heading * head_start
   Spark {
     now: tick,
     dies: tick + life.ceil().to_int_clamped(1, @life.units),
-    position: vec_of(@at) + space.random_direction(edit rng) * @radius * rng.float().cbrt(),
-    velocity: Frame.facing(vec_of(@toward)).to_world(heading) * @speed * (0.4 + 0.6 * rng.float()),
+    position: origin + space.random_direction(edit rng) * @radius * rng.float().cbrt(),
+    velocity: heading * @speed * (0.4 + 0.6 * rng.float()),
     heat: @heat * (0.8 + 0.2 * rng.float()),
     power: @brightness * (0.1 + 0.9 * size * size),
     fall_speed: @fall_speed * (0.6 + 0.8 * size),

@@ -16,7 +16,7 @@ test "sparks start as their source says" (seed: u32, tick: Tick) {
   jet = Source { ..torch, radius: 0.5, toward: [2.0, 0.0, 0.0], spread: 10.0, speed: 5.0, life: 3 }
   for spark in born_at([jet], seed, tick) {
     expect spark.now == tick and tick < spark.dies <= tick + 3000
-    expect (spark.position - vec(1.0, 2.0, 3.0)).length() <= 0.5
+    expect (spark.position - vec(1.0, 2.0, 3.0)).length() <= 0.5 + head_start
     expect 2.0 <= spark.velocity.length() <= 5.0
     expect spark.velocity.x / spark.velocity.length() >= (10.0).to_radians().cos()
   }
