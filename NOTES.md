@@ -12,3 +12,17 @@
 4. The photograph never has more burned-out pixels than I allowed.
 5. A spark never passes through a solid, and never gets hotter.
 6. The same scene always gives the same photograph, and the same sparks wherever I put the camera.
+
+## Other rules that a user would notice
+- Time starts at 0 with no sparks in the air. To photograph a fire that's already burning, open the shutter later.
+- The exposure is never so bright that the average pixel passes a thirtieth of white, or the typical highlight passes twice white.
+- Developing adds a soft glow around bright places, which can spill over a silhouette's edge. The raw counts have none, and there a ray's light reaches only the pixels next to where it lands.
+- The aperture changes the blur and not the amount of light.
+- Sparks don't light the solids. Only lamps and the sky do, and they're always on. Solids cast no shadows in the haze, and don't deflect the wind.
+- A spark that starts inside a solid is never seen, and nor is one that's less than a centimeter in front of the lens.
+- A spark may split in the air or on a hard impact, and its pieces may split once more.
+- Adding a source at the end of the list leaves the other sources' sparks as they were.
+- `add` takes any raw files of one size, so it can also make a double exposure of two scenes.
+- A raw file doesn't keep its scene's `burn`, so `develop` uses 0.5% unless it's given `--burn`.
+- An output that's also an input is refused, and a saved file is never left half written.
+- A field that a scene shouldn't have, or a number outside its range, is refused. The ranges keep the arithmetic exact or finite: 16,384 pixels a side, 10 km, a day for each time, 30 seconds for a spark's life, and 100,000 sparks a second from a source.
