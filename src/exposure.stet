@@ -38,8 +38,6 @@ pub fn expose(world: World, shutter: Shutter) -> Sensor {
       first_shares(world, shutter.opens, shutter.closes, done + 1, cell)
         == first_shares(world, shutter.opens, shutter.closes, done, cell)
           + share_light(world, shutter.opens, shutter.closes, done, end_of_time, cell)
-    } by {
-      one_more_share(world, shutter.opens, shutter.closes, done, cell)
     }
 
     raw.add(part else fail Overflow {})

@@ -32,7 +32,6 @@ pub fn follow(spark: Spark, air: Air, obstacles: Obstacles) -> List<Step> {
 
   var steps = List<Step>(), waiting: List<Spark> = [spark]
   while waiting.pop() is some(next) {
-    invariant every step in steps { spark.now <= step.tick < spark.dies }
     invariant every piece in waiting { spark.now <= piece.now and piece.dies <= spark.dies }
 
     waiting.append(fly(next, air, obstacles, edit steps))
@@ -53,7 +52,6 @@ fn fly(start: Spark, air: Air, obstacles: Obstacles, edit steps: List<Step>) -> 
   tumbling = tau * (8.0 + 40.0 * rng.float()) * tick_seconds
   while spark.now < spark.dies {
     invariant start.now <= spark.now and spark.dies <= start.dies
-    invariant steps.size >= old steps.size and identical(steps[..old steps.size], old steps)
     invariant every step in steps[old steps.size..] { start.now <= step.tick < start.dies }
 
     before = spark

@@ -58,6 +58,7 @@ fn protect_highlights(light: [Counts], wanted: White, allowed: Size) -> White {
   if burned(light, wanted) <= allowed { return wanted }
   var too_low: White = wanted, safe: White = (1 << 60) + 1
   while too_low + 1 < safe {
+    // The answer is always above `too_low`, and at most `safe`.
     invariant too_low < safe and burned(light, safe) <= allowed < burned(light, too_low)
 
     middle = too_low + (safe - too_low) / 2

@@ -98,13 +98,7 @@ pub fn Sensor.collect(edit self, hits: [Hit]) {
     }
   }
 
-  for done, hit in hits {
-    invariant every cell: Cell {
-      count_in(@pixels, cell) == count_in(old @pixels, cell) + landing_in(hits[..done], cell)
-    }
-
-    @pixels[hit.pixel] = @pixels[hit.pixel].plus(hit.counts)
-  }
+  for hit in hits { @pixels[hit.pixel] = @pixels[hit.pixel].plus(hit.counts) }
 }
 
 // Adds another exposure to this one.

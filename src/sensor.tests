@@ -10,6 +10,7 @@ test "hits add up in their own pixel and channel" {
     Hit { pixel: 1, counts: Counts { red: 2, blue: 3 } },
   ])
   expect sensor.pixels == [Counts {}, Counts { red: 7, green: 1, blue: 3 }]
+  expect Channel.all.map(channel => sensor.pixels[1].of(channel)) == [7, 1, 3]
 }
 
 test "adding two sensors is the same as collecting all of their hits" (

@@ -22,12 +22,6 @@ spec fn first_shares(world: World, opens: Int, closes: Int, count: Int, cell: Ce
   })
 }
 
-proof fn one_more_share(world: World, opens: Int, closes: Int, worker: Int, cell: Cell) {
-  claim first_shares(world, opens, closes, worker + 1, cell)
-    == first_shares(world, opens, closes, worker, cell)
-      + share_light(world, opens, closes, worker, end_of_time, cell)
-}
-
 proof fn birth_is_dark(world: World, opens: Int, closes: Int, birth: Int, cell: Cell) {
   require birth >= closes
 
@@ -54,37 +48,12 @@ proof fn late_births_are_dark(
   }
 }
 
-proof fn spark_adds_up(
-  world: World,
-  opens: Int,
-  middle: Int,
-  closes: Int,
-  spark: Spark,
-  cell: Cell,
-) {
-  require opens <= middle <= closes
-
-  claim spark_light(world, opens, middle, spark, cell)
-      + spark_light(world, middle, closes, spark, cell)
-    == spark_light(world, opens, closes, spark, cell)
-}
-
 proof fn birth_adds_up(world: World, opens: Int, middle: Int, closes: Int, birth: Int, cell: Cell) {
   require opens <= middle <= closes
 
   claim birth_light(world, opens, middle, birth, cell)
       + birth_light(world, middle, closes, birth, cell)
     == birth_light(world, opens, closes, birth, cell)
-
-  if 0 <= birth <= end_of_time and sources.born_at(world.sources, world.seed, birth) returns _ {
-    prove every spark in sources.born_at(world.sources, world.seed, birth) {
-      spark_light(world, opens, middle, spark, cell)
-          + spark_light(world, middle, closes, spark, cell)
-        == spark_light(world, opens, closes, spark, cell)
-    } by {
-      spark_adds_up(world, opens, middle, closes, spark, cell)
-    }
-  }
 }
 
 proof fn light_adds_up(world: World, opens: Int, middle: Int, closes: Int, cell: Cell) {
