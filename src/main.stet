@@ -87,6 +87,13 @@ fn run(command: Command, out: Path?) {
 }
 
 fn Dials.applied_to(self, take setup: Scene) -> Scene {
+  // Only --seed can change the sparks.
+  claim identical(result, Scene {
+    ..old setup,
+    seed: @seed else old setup.seed,
+    camera: result.camera,
+  })
+
   camera = setup.camera
   Scene {
     ..setup,

@@ -1,14 +1,16 @@
 // A scene as its file gives it, and the world that's built from that.
 import json { Json }
 import ./air { Air, Column, Wind }
+import ./flight { follow }
 import ./lens { Lens }
 import ./lighting { Lamp, Lighting, Sky }
 import ./meter { Percent }
 import ./obstacles { Obstacles }
 import ./sensor { Side }
-import ./shutter { Seconds, Shutter }
+import ./shapes { Shape }
+import ./shutter { Seconds, Shutter, Tick }
 import ./solids { Solid }
-import ./sources { Source }
+import ./sources { Source, Spark, born_at }
 import ./space { Frame, Length, Point, vec_of }
 
 pub type Aperture = F64 where 0.0 <= it <= 10.0, "must be 0 to 10"
@@ -54,17 +56,40 @@ pub data World {
 pub fn read(file: [u8]) -> Scene { json.decode_strict<Scene>(file) }
 
 pub fn Scene.world(self) -> World {
+  // The sparks get all of the scene's settings.
+  claim result.seed == @seed and identical(result.sources, @sources)
+  claim identical(result.air, Air(@wind, @columns, @seed))
+  claim identical(result.obstacles, Obstacles(@shapes()))
+
   World {
     seed: @seed,
     lens: @camera.lens(),
     lighting: Lighting { sky: @sky, lamps: @lamps },
     air: Air(@wind, @columns, @seed),
-    obstacles: Obstacles(@solids.flat_map(solid => solid.shapes())),
+    obstacles: Obstacles(@shapes()),
     sources: @sources,
   }
 }
 
-pub fn Scene.shutter(self) -> Shutter { Shutter(@camera.open, @camera.shutter) }
+fn Scene.shapes(self) -> List<Shape> { @solids.flat_map(solid => solid.shapes()) }
+
+// Whatever the camera, the same sparks are born, and each of them flies in the same way.
+pub proof fn sparks_ignore_the_camera(setup: Scene, camera: Camera, tick: Tick, spark: Spark) {
+  claim if setup.world() returns one and Scene { ..setup, camera }.world() returns other {
+    identical(born_at(one.sources, one.seed, tick), born_at(other.sources, other.seed, tick))
+      and identical(
+        follow(spark, one.air, one.obstacles),
+        follow(spark, other.air, other.obstacles),
+      )
+  }
+}
+
+pub fn Scene.shutter(self) -> Shutter {
+  claim result.opens == @camera.open.units
+  claim result.closes - result.opens == @camera.shutter.units
+
+  Shutter(@camera.open, @camera.shutter)
+}
 
 fn Camera.lens(self) -> Lens {
   toward = vec_of(@look_at) - vec_of(@at)
