@@ -46,7 +46,7 @@ pub data Spark {
   dies: Int,
   position: Vec,
   velocity: Vec,
-  heat: F64,  // from 1 for yellow to 0 for dull red
+  heat: Share,  // from 1 for yellow to 0 for dull red
   power: F64,
   fall_speed: F64,
   bounce: F64,
@@ -60,6 +60,9 @@ pub data Spark {
 // own, so they don't depend on which other ticks an exposure looks at.
 pub fn born_at(sources: [Source], seed: Int, tick: Tick) -> List<Spark> {
   claim every spark in result { spark.now == tick and spark.dies <= tick + longest_life }
+  claim every spark in result {
+    any source in sources { comes_from(spark, source) }
+  }
 
   var born = List<Spark>()
   for index, source in sources {
@@ -73,12 +76,23 @@ pub fn born_at(sources: [Source], seed: Int, tick: Tick) -> List<Spark> {
   born
 }
 
+spec fn comes_from(spark: Spark, source: Source) -> Bool {
+  source.start.units <= spark.now < spark.dies <= spark.now + source.life.units
+    and (if source.stop is some(stop) { spark.now < stop.units } else { true })
+    and spark.heat <= source.heat
+    and spark.bounce == source.bounce
+    and spark.split == source.split
+    and spark.flicker == source.flicker
+}
+
 fn Source.is_running(self, tick: Tick) -> Bool {
   @start.units <= tick and (@stop is not some(stop) or tick < stop.units)
 }
 
 // Most sparks are small, and a few large ones burn brighter and longer, and fall faster.
 fn Source.emit(self, tick: Tick, edit rng: random.Rng) -> Spark {
+  claim if @is_running(tick) { comes_from(result, self) }
+
   size = rng.float().powi(2)
   life = F64(@life.units) * (0.25 + 0.45 * size + 0.3 * rng.float())
   aim = space.random_in_cone(edit rng, @spread.to_radians())

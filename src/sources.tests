@@ -22,6 +22,71 @@ test "sparks start as their source says" (seed: u32, tick: Tick) {
   }
 }
 
+test "a spark has its source's bounce, split and flicker" (
+  bounce: Share,
+  split: Share,
+  flicker: Share,
+) {
+  spark = born_at([Source { ..torch, bounce, split, flicker }], 1, 0)[0]
+  expect (spark.bounce, spark.split, spark.flicker) == (bounce, split, flicker)
+}
+
+// Whether the values are all in this range, and come within a tenth of it of both ends.
+fn fill(values: [F64], low: F64, high: F64) -> Bool {
+  near = (high - low) / 10.0
+  values.all(value => low <= value <= high)
+    and values.any(value => value < low + near)
+    and values.any(value => value > high - near)
+}
+
+test "sparks vary over the whole range that their source's settings give" {
+  jet = Source {
+    ..torch,
+    rate: 100_000.0,
+    radius: 0.5,
+    spread: 20.0,
+    speed: 5.0,
+    life: 4,
+    heat: 0.5,
+    brightness: 30.0,
+    fall_speed: 10.0,
+  }
+
+  sparks = List.filled_by(50, tick => born_at([jet], 1, tick)).flat_map(born => born)
+  expect sparks.size == 5000
+  expect fill(sparks.map(spark => spark.heat), 0.4, 0.5)
+  expect fill(sparks.map(spark => spark.power), 3.0, 30.0)
+  expect fill(sparks.map(spark => spark.fall_speed), 6.0, 14.0)
+  expect fill(sparks.map(spark => spark.velocity.length()), 2.0, 5.0)
+  expect fill(sparks.map(spark => F64(spark.dies - spark.now)), 1000.0, 4000.0)
+  expect fill(
+    sparks.map(spark => (spark.position - vec_of(jet.at)).length()),
+    0.0,
+    0.5 + head_start,
+  )
+  expect fill(
+    sparks.map(spark => spark.velocity.normalize_or_zero().y.acos().to_degrees()),
+    0.0,
+    20.0,
+  )
+}
+
+test "no two sparks share their random numbers" {
+  var seeds = Set<u64>()
+  for seed in 0..3 {
+    for tick in [0, 1, 2, shutter.end_of_time] {
+      seeds.extend(born_at([torch, torch], seed, tick).map(spark => spark.seed))
+    }
+  }
+
+  expect seeds.size == 3 * 4 * 6
+}
+
+test "a source that isn't running leaves the next one's sparks alone" {
+  late = Source { ..torch, start: 1 }
+  expect born_at([late, torch], 1, 0) == born_at([torch, torch], 1, 0)[3..]
+}
+
 test "another source has other sparks, and leaves the first one's alone" (seed: u32, tick: Tick) {
   both = born_at([torch, torch], seed, tick)
   expect both[..3] == born_at([torch], seed, tick) and both[..3] != both[3..]
