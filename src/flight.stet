@@ -1,12 +1,14 @@
 // Follows a spark, and the pieces that it splits into, until they have all gone out. Nothing here
 // knows of the camera or the shutter.
+part proofs/flight
+
 import math { tau }
 import random
 import ./air { Air }
 import ./obstacles { Obstacles }
 import ./shapes { Contact, Segment }
 import ./shutter { tick_seconds }
-import ./sources { Spark }
+import ./sources { Share, Spark }
 import ./space { Vec }
 
 // What a spark does during one tick.
@@ -30,9 +32,18 @@ const flare = 3.0  // Its pieces give this much more light than it did, from the
 pub fn follow(spark: Spark, air: Air, obstacles: Obstacles) -> List<Step> {
   claim every step in result { spark.now <= step.tick < spark.dies }
 
+  // A trail has no gaps, and never gets hotter, even where it bounces or splits.
+  claim is_one_trail(result, spark)
+  claim every step in result { step.heat <= spark.heat }
+
   var steps = List<Step>(), waiting: List<Spark> = [spark]
   while waiting.pop() is some(next) {
     invariant every piece in waiting { spark.now <= piece.now and piece.dies <= spark.dies }
+    invariant is_one_trail(steps, spark)
+    invariant every piece in waiting {
+      piece.heat <= spark.heat
+        and (identical(piece, spark) or any step in steps { ends_with(step, piece) })
+    }
 
     waiting.append(fly(next, air, obstacles, edit steps))
   }
@@ -40,11 +51,31 @@ pub fn follow(spark: Spark, air: Air, obstacles: Obstacles) -> List<Step> {
   steps
 }
 
+spec fn is_one_trail(steps: [Step], spark: Spark) -> Bool {
+  every step in steps {
+    starts_with(step, spark) or any earlier in steps { continues(step, earlier) }
+  }
+}
+
+spec fn continues(step: Step, earlier: Step) -> Bool {
+  step.tick == earlier.tick + 1
+    and identical(step.path.from, earlier.path.to)
+    and step.heat <= earlier.heat
+}
+
+spec fn starts_with(step: Step, spark: Spark) -> Bool {
+  step.tick == spark.now and identical(step.path.from, spark.position) and step.heat == spark.heat
+}
+
 // Adds one spark's steps, and returns the pieces that it splits into, if any.
 fn fly(start: Spark, air: Air, obstacles: Obstacles, edit steps: List<Step>) -> List<Spark> {
   claim steps.size >= old steps.size and identical(steps[..old steps.size], old steps)
   claim every step in steps[old steps.size..] { start.now <= step.tick < start.dies }
   claim every piece in result { start.now <= piece.now and piece.dies <= start.dies }
+  claim is_one_line(steps[old steps.size..], start)
+  claim every piece in result {
+    steps.size > old steps.size and ends_with(steps[steps.size - 1], piece)
+  }
 
   var spark = start, rng = random.new(start.seed)
   can_split = start.generation < last_generation
@@ -53,6 +84,14 @@ fn fly(start: Spark, air: Air, obstacles: Obstacles, edit steps: List<Step>) -> 
   while spark.now < spark.dies {
     invariant start.now <= spark.now and spark.dies <= start.dies
     invariant every step in steps[old steps.size..] { start.now <= step.tick < start.dies }
+    invariant is_one_line(steps[old steps.size..], start)
+    invariant spark.heat <= start.heat
+    invariant steps.size >= old steps.size
+    invariant if steps.size == old steps.size {
+      identical(spark, start)
+    } else {
+      ends_with(steps[steps.size - 1], spark)
+    }
 
     before = spark
     impact = advance(edit spark, air, obstacles, edit rng) else break
@@ -81,13 +120,14 @@ fn advance(edit spark: Spark, air: Air, obstacles: Obstacles, edit rng: random.R
   require spark.now < spark.dies
 
   claim spark.now == old spark.now + 1 and spark.now <= spark.dies <= old spark.dies
+  claim spark.heat <= old spark.heat
 
   // Drag draws the spark toward the velocity that it would settle at, falling through this air.
   settled =
     air.velocity(spark.position, F64(spark.now) * tick_seconds) - space.up * spark.fall_speed
   spark.velocity =
     settled + (spark.velocity - settled) * (-gravity * tick_seconds / spark.fall_speed).exp()
-  spark.heat *= 1.0 - 1.0 / F64(spark.dies - spark.now)
+  spark.heat = cooled(spark.heat, spark.dies - spark.now)
   spark.now += 1
 
   path = Segment { from: spark.position, to: spark.position + spark.velocity * tick_seconds }
@@ -99,6 +139,15 @@ fn advance(edit spark: Spark, air: Air, obstacles: Obstacles, edit rng: random.R
   if contact.normal == space.zero { return none }
   spark.position = path.at(max(contact.fraction - skin / (path.to - path.from).length(), 0.0))
   rebound(edit spark, contact, edit rng)
+}
+
+// A spark loses its heat evenly over the ticks that it has left.
+fn cooled(heat: Share, ticks_left: Int) -> Share {
+  require ticks_left >= 1
+
+  claim result <= heat
+
+  heat * (1.0 - 1.0 / F64(ticks_left))
 }
 
 // Returns the speed of the impact. Surfaces are a little rough, and each touch costs the spark a
@@ -123,6 +172,9 @@ fn pieces_of(spark: Spark, edit rng: random.Rng) -> List<Spark> {
   require spark.now <= spark.dies
 
   claim every piece in result { piece.now == spark.now and piece.dies <= spark.dies }
+  claim every piece in result {
+    identical(piece.position, spark.position) and piece.heat <= spark.heat
+  }
 
   count = 3 + rng.below(3)
   kick = 1.0 + 0.4 * spark.velocity.length()

@@ -57,6 +57,92 @@ test "pieces start where their spark ended, and share its power" (seed: u64) {
   }
 }
 
+test "a spark cools at every step, even as it bounces" (seed: u64, bounce: Share) {
+  thrown = Spark {
+    ..ember,
+    dies: 300,
+    position: vec(0.0, 0.01, 0.0),
+    velocity: vec(1.0, -0.5, 0.0),
+    heat: 0.6,
+    bounce,
+    seed,
+  }
+
+  steps = follow(thrown, still_air(), ground())
+  expect 20 < steps.size < 200  // Touching the ground has shortened its life.
+  for i in 1..steps.size { expect steps[i].heat < steps[i - 1].heat }
+}
+
+// Returns a spark just after it has struck level ground at this velocity.
+fn after_impact(velocity: Vec, bounce: Share, seed: u64) -> Spark {
+  var spark = Spark { ..ember, velocity, bounce }, rng = random.new(seed)
+  expect rebound(edit spark, Contact { fraction: 0.5, normal: space.up }, edit rng) == -velocity.y
+  spark
+}
+
+test "a bounce sends a spark away from the solid, and never speeds it up" (
+  seed: u64,
+  bounce: Share,
+) {
+  var rng = random.new(seed)
+  velocity = vec(rng.normal() * 5.0, -0.1 - rng.float() * 5.0, rng.normal())
+  leaving = after_impact(velocity, bounce, seed).velocity
+  expect leaving.y >= -0.9 * bounce * velocity.y - 1e-12
+  expect leaving.length() <= velocity.length() + 1e-12
+}
+
+test "friction slows a spark that doesn't bounce, and never turns it back" {
+  expect (after_impact(vec(5.0, -10.0, 0.0), 0.0, 1).velocity - vec(2.0, 0.0, 0.0)).length() < 1e-12
+  expect after_impact(vec(2.0, -10.0, 0.0), 0.0, 1).velocity == space.zero
+}
+
+// Returns how many of 400 such sparks split, over the ground.
+fn splits_among_400(spark: Spark) -> Int {
+  (air, obstacles) = (still_air(), ground())
+  List
+    .filled_by(400, seed => {
+      var steps = List<Step>()
+      fly(Spark { ..spark, dies: spark.now + 20, seed: u64(seed) }, air, obstacles, edit steps).size
+    })
+    .count(pieces => pieces > 0)
+}
+
+test "a spark has its chance to split in the air, and again on a hard impact" {
+  aloft = Spark { ..ember, split: 0.25 }
+  landing = Spark { ..aloft, position: vec(0.0, 0.001, 0.0), velocity: vec(0.0, -1.5, 0.0) }
+  striking = Spark { ..landing, velocity: vec(0.0, -2.5, 0.0) }
+  expect 75 < splits_among_400(aloft) < 125
+  expect splits_among_400(landing) == splits_among_400(aloft)
+  expect 150 < splits_among_400(striking) < 200
+  expect splits_among_400(Spark { ..striking, split: 0.0 }) == 0
+  expect splits_among_400(Spark { ..striking, split: 1.0, generation: 2 }) == 0
+}
+
+test "a spark flashes as it splits, and so does each piece, but their pieces don't" (seed: u64) {
+  brittle = Spark { ..ember, dies: 400, split: 1.0, seed }
+  var first = List<Step>()
+  pieces = fly(brittle, still_air(), open_space(), edit first)
+  expect first.find_where(step => step.glint > 2.0) == first.size - 1
+  expect pieces[0].velocity != pieces[1].velocity and pieces[0].seed != pieces[1].seed
+  expect follow(brittle, still_air(), open_space()).count(step => step.glint > 2.0)
+    == 1 + pieces.size
+}
+
+test "a spark shines with its own power, and flickers by its own amount" {
+  flicker = each(0.0, 0.25, 1.0)
+  steps = follow(Spark { ..ember, power: 7.0, flicker }, still_air(), open_space())
+  glints = steps.map(step => step.glint).sorted()
+  expect steps.all(step => step.power == 7.0)
+  expect glints[0].is_near(1.0 - flicker, 0.01) and glints[999].is_near(1.0 + flicker, 0.01)
+}
+
+test "a spark feels the air as it is at its own place and time" {
+  gusts = Air(Wind { velocity: [1.0, 0.0, 0.0], swirl: 1.0 }, [], 1)
+  last = follow(Spark { ..ember, fall_speed: 0.01 }, gusts, open_space())[999]
+  drift = gusts.velocity(last.path.from, 1.099) - vec(0.0, 0.01, 0.0)
+  expect ((last.path.to - last.path.from) * 1000.0 - drift).length() < 0.02
+}
+
 test "no spark or piece gets out of a room with thin walls" (seed: u64, speed: air.Speed) {
   walls = walls_at(-1.0) + walls_at(1.0)
   room = Obstacles(walls.flat_map(wall => wall.shapes()))
