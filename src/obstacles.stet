@@ -1,10 +1,13 @@
 // All of a scene's shapes, in a tree of bounding boxes, so that a line is tested against only a
 // few.
+part proofs/obstacles
+
 import ./shapes { Contact, Segment, Shape }
 import ./space { Vec, vec }
 
 // The tree is stored in preorder.
 pub type Obstacles { nodes: List<Node> }
+  claim every at in 0..@nodes.size { holds_its_shapes(@nodes, at) }
 
 // A leaf has a shape. `end` is the position of the first node that isn't below this one.
 data Node { bounds: Bounds, end: Size, shape: Shape? }
@@ -14,27 +17,79 @@ data Bounds { low: Vec, high: Vec }
 const slack = 1e-6
 
 pub fn Obstacles.new(take shapes: List<Shape>) -> Obstacles {
+  // No shape is lost, and none is made up.
+  claim every shape: Shape { result.has(shape) == is_among(shape, old shapes) }
+
   var nodes = List<Node>()
   if not shapes.is_empty() { add_tree(edit nodes, edit shapes) }
   Obstacles { nodes }
 }
 
 pub fn Obstacles.first_contact(self, segment: Segment) -> Contact? {
+  // It's the earliest contact with any shape that's near, and it's a real one.
+  claim every shape: Shape {
+    if @is_near(shape, segment, 0.0) { is_no_later(result, shape.contact(segment)) }
+  }
+
+  claim result is none
+    or any shape: Shape { @has(shape) and identical(result, shape.contact(segment)) }
+
   var first: Contact? = none
+  spec var tried = List<Shape>()
   @each_near(segment, 0.0, shape => {
+    invariant every each in tried { is_no_later(first, each.contact(segment)) }
+    invariant first is none or any each in tried { identical(first, each.contact(segment)) }
+    invariant if first is some(found) { found.fraction < 2.0 }
+    invariant every each in tried { @has(each) }
+
+    spec tried = tried + [shape]
     if shape.contact(segment) is some(found) and found.fraction < (first?.fraction else 2.0) {
       first = found
     }
   })
+
+  prove every shape: Shape {
+    if @is_near(shape, segment, 0.0) { is_among(shape, tried) }
+  }
 
   first
 }
 
 // Returns every shape that comes within `margin` of the segment, and perhaps some others.
 pub fn Obstacles.near(self, segment: Segment, margin: F64) -> List<Shape> {
+  claim every shape: Shape {
+    if @is_near(shape, segment, margin) { is_among(shape, result) }
+  }
+
+  claim every shape in result { @has(shape) }
+
   var found = List<Shape>()
   @each_near(segment, margin, shape => found.push(shape))
   found
+}
+
+pub spec fn Obstacles.has(self, shape: Shape) -> Bool { is_leaf(shape, @nodes) }
+
+// A shape is near unless a box in the tree is around it, and the segment misses that box.
+pub spec fn Obstacles.is_near(self, shape: Shape, segment: Segment, margin: F64) -> Bool {
+  @has(shape) and every node in @nodes {
+    if encloses(node.bounds, bounds_of(shape)) {
+      node.bounds.is_crossed(segment.at(0.5), (segment.to - segment.from) / 2.0, margin + slack)
+    }
+  }
+}
+
+pub spec fn is_among(shape: Shape, shapes: [Shape]) -> Bool {
+  any each in shapes { identical(each, shape) }
+}
+
+// A fraction is at most about 1, so the test against 2 only leaves out a NaN.
+pub spec fn is_no_later(first: Contact?, other: Contact?) -> Bool {
+  if other is some(later) and later.fraction < 2.0 {
+    first is some(found) and found.fraction <= later.fraction
+  } else {
+    true
+  }
 }
 
 fn Obstacles.each_near(self, segment: Segment, margin: F64, visit: fn(Shape)) {
@@ -54,6 +109,15 @@ fn Obstacles.each_near(self, segment: Segment, margin: F64, visit: fn(Shape)) {
 
 // Splits the shapes in half, along the axis on which their middles are most spread out.
 fn add_tree(edit nodes: List<Node>, edit shapes: [Shape]) {
+  require shapes.size > 0
+
+  claim nodes.size == old nodes.size + 2 * shapes.size - 1
+  claim identical(nodes[..old nodes.size], old nodes)
+  claim every at in old nodes.size..nodes.size { holds_its_shapes(nodes, at) }
+  claim every shape: Shape {
+    is_leaf(shape, nodes[old nodes.size..]) == is_among(shape, old shapes)
+  }
+
   at = nodes.size
   bounds = enclosing(shapes.map(bounds_of))
   if shapes.size == 1 {
@@ -90,6 +154,8 @@ fn bounds_of(shape: Shape) -> Bounds {
 }
 
 fn enclosing(parts: [Bounds]) -> Bounds {
+  claim every part in parts { encloses(result, part) }
+
   var all = parts[0]
   for part in parts {
     all = Bounds { low: all.low.min(part.low), high: all.high.max(part.high) }
