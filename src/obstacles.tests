@@ -1,4 +1,5 @@
 import random
+import ./geometry { any_heading, any_scale, holds, point_in }
 import ./solids { Bar, Solid }
 import ./space { Point, vec_of }
 
@@ -32,6 +33,40 @@ test "the tree finds what trying every shape finds" (seed: u32) {
     near = tree.near(segment, 1.0)
     expect all.all(shape => shape.contact(moved) is none or near.has(shape))
   }
+}
+
+// The lines run from far shorter than a spark's step to longer than the largest scene.
+fn expect_to_block(solid: Solid, seed: u32) {
+  var rng = random.new(seed)
+  tree = Obstacles(solid.shapes())
+  for shape in solid.shapes() {
+    for _ in 0..100 {
+      inside = point_in(shape, edit rng)
+      heading = any_heading(edit rng)
+      (before, after) = (any_scale(edit rng, 1e-5, 4e4), any_scale(edit rng, 1e-5, 1e5))
+      segment = Segment { from: inside - heading * before, to: inside + heading * after }
+      expect holds(shape, inside)
+      expect tree.first_contact(segment) is some(found)
+        and found.fraction <= before / (before + after)
+    }
+  }
+}
+
+test "a solid of any size blocks every line through it" (solid: Solid, seed: u32) {
+  expect_to_block(solid, seed)
+}
+
+test "the thinnest solids block a line from across the largest scene" {
+  (at, to): (Point, Point) = ([9000.0, -9000.0, 9000.0], [9000.3, -9000.7, 9000.2])
+  solid = each(
+    Solid.ball(solids.Ball { at, radius: 0.001 }),
+    Solid.pole(solids.Pole { from: at, to, radius: 0.001, tip_radius: 0.0 }),
+    Solid.fir(solids.Fir { at: [0.0, 0.0, 0.0], height: 1.0, radius: 0.005005440049825045 }),
+    Solid.fir(solids.Fir { at, height: 10_000.0, radius: 0.001 }),
+    Solid.fir(solids.Fir { at, height: 0.001, radius: 10_000.0 }),
+    Solid.girder(Bar { from: at, to, width: 0.001, depth: 0.001 }),
+  )
+  for seed in 0..20 { expect_to_block(solid, u32(seed)) }
 }
 
 test "distant shapes are left out" {

@@ -30,7 +30,8 @@ fn Ball.contact(self, segment: Segment) -> Contact? {
   step = segment.to - segment.from
   outside = start.length_squared() - @radius * @radius
   if outside <= 0.0 { return Contact { fraction: 0.0, normal: space.zero } }
-  fraction = try first_root(step.length_squared(), start.dot(step), outside, 1.0)
+  discriminant = (step * @radius).length_squared() - start.cross(step).length_squared()
+  fraction = try first_root(discriminant, start.dot(step), outside, 1.0)
   Contact { fraction, normal: (start + step * fraction).normalize_or_zero() }
 }
 
@@ -61,7 +62,7 @@ fn Cone.contact(self, segment: Segment) -> Contact? {
   drift = step - @axis * climb
   widening = slope * climb
   further = try first_root(
-    drift.length_squared() - widening * widening,
+    (drift * radius - offset * widening).length_squared() - offset.cross(drift).length_squared(),
     offset.dot(drift) - radius * widening,
     outside,
     span.exit - span.enter,
@@ -71,9 +72,9 @@ fn Cone.contact(self, segment: Segment) -> Contact? {
 }
 
 // Returns the least t from 0 to `limit` at which a t² + 2 b t + c is 0, where c is positive. This
-// form of the root holds for any a, even 0.
-fn first_root(a: F64, b: F64, c: F64, limit: F64) -> F64? {
-  discriminant = b * b - a * c
+// form of the root holds for any a, even 0. The discriminant is b² - a c, but callers work it out
+// by a cross product, since that subtraction rounds a thin and distant shape away.
+fn first_root(discriminant: F64, b: F64, c: F64, limit: F64) -> F64? {
   if discriminant < 0.0 { return none }
   divisor = discriminant.sqrt() - b
   if c > divisor * limit { none } else { c / divisor }

@@ -1,4 +1,5 @@
 import random
+import ./geometry { holds }
 import ./space { vec }
 
 const slant = Frame.facing(vec(1.0, 2.0, -1.0))
@@ -15,22 +16,6 @@ const samples: [Shape; 4] = [
     tip_radius: 0.6,
   }),
 ]
-
-// The plain definition of each shape, as a set of points.
-fn holds(shape: Shape, point: Vec) -> Bool {
-  match shape {
-    :ball(ball) => (point - ball.center).length() <= ball.radius
-    :box(block) => {
-      local = block.frame.to_local(point - block.center).abs()
-      local.x <= block.half_size.x and local.y <= block.half_size.y and local.z <= block.half_size.z
-    }
-    :cone(cone) => {
-      along = (point - cone.base).dot(cone.axis) / cone.length
-      radius = cone.base_radius * (1.0 - along) + cone.tip_radius * along
-      0.0 <= along <= 1.0 and (point - cone.base).cross(cone.axis).length() <= radius
-    }
-  }
-}
 
 fn any_point(edit rng: random.Rng) -> Vec {
   vec(rng.float() - 0.5, rng.float() - 0.5, rng.float() - 0.5) * 4.0
