@@ -23,6 +23,7 @@ pub data Step {
 
 const gravity = 9.81
 const skin = 1e-4  // A spark stops this far short of a solid, so that rounding can't put it inside.
+const least_gap = 1e-8  // One that only grazes a solid stops sooner, this far from its surface.
 const grip = 0.3  // the friction between a spark and a solid
 const hard_impact = 2.0  // A spark that strikes at this speed may shatter.
 const last_generation = 2  // Pieces of pieces don't split again.
@@ -35,6 +36,9 @@ pub fn follow(spark: Spark, air: Air, obstacles: Obstacles) -> List<Step> {
   // A trail has no gaps, and never gets hotter, even where it bounces or splits.
   claim is_one_trail(result, spark)
   claim every step in result { step.heat <= spark.heat }
+
+  // No step goes past the first contact that's found on its way.
+  claim every step in result { stays_outside(step.path, obstacles) }
 
   var steps = List<Step>(), waiting: List<Spark> = [spark]
   while waiting.pop() is some(next) {
@@ -67,12 +71,28 @@ spec fn starts_with(step: Step, spark: Spark) -> Bool {
   step.tick == spark.now and identical(step.path.from, spark.position) and step.heat == spark.heat
 }
 
+spec fn stays_outside(path: Segment, obstacles: Obstacles) -> Bool {
+  opaque
+  obstacles.first_contact(path) is none or any aimed: Segment {
+    obstacles.first_contact(aimed) is some(contact)
+      and identical(path.from, aimed.from)
+      and any fraction: F64 {
+        identical(path.to, aimed.at(fraction)) and is_short_of(fraction, contact)
+      }
+  }
+}
+
+spec fn is_short_of(fraction: F64, contact: Contact) -> Bool {
+  fraction == 0.0 or 0.0 <= fraction <= contact.fraction
+}
+
 // Adds one spark's steps, and returns the pieces that it splits into, if any.
 fn fly(start: Spark, air: Air, obstacles: Obstacles, edit steps: List<Step>) -> List<Spark> {
   claim steps.size >= old steps.size and identical(steps[..old steps.size], old steps)
   claim every step in steps[old steps.size..] { start.now <= step.tick < start.dies }
   claim every piece in result { start.now <= piece.now and piece.dies <= start.dies }
   claim is_one_line(steps[old steps.size..], start)
+  claim every step in steps[old steps.size..] { stays_outside(step.path, obstacles) }
   claim every piece in result {
     steps.size > old steps.size and ends_with(steps[steps.size - 1], piece)
   }
@@ -121,6 +141,8 @@ fn advance(edit spark: Spark, air: Air, obstacles: Obstacles, edit rng: random.R
 
   claim spark.now == old spark.now + 1 and spark.now <= spark.dies <= old spark.dies
   claim spark.heat <= old spark.heat
+  claim result is none
+    or stays_outside(Segment { from: old spark.position, to: spark.position }, obstacles)
 
   // Drag draws the spark toward the velocity that it would settle at, falling through this air.
   settled =
@@ -137,8 +159,16 @@ fn advance(edit spark: Spark, air: Air, obstacles: Obstacles, edit rng: random.R
   }
 
   if contact.normal == space.zero { return none }
-  spark.position = path.at(max(contact.fraction - skin / (path.to - path.from).length(), 0.0))
+  spark.position = path.at(stopping_fraction(path, contact))
   rebound(edit spark, contact, edit rng)
+}
+
+fn stopping_fraction(path: Segment, contact: Contact) -> F64 {
+  claim is_short_of(result, contact)
+
+  step = path.to - path.from
+  short = max(skin / step.length(), least_gap / step.dot(contact.normal).abs())
+  if 0.0 < short < contact.fraction { contact.fraction - short } else { 0.0 }
 }
 
 // A spark loses its heat evenly over the ticks that it has left.

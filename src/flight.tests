@@ -1,5 +1,6 @@
 import ./air { Wind }
-import ./solids { Bar, Solid }
+import ./geometry { any_heading, any_scale, holds, point_in }
+import ./solids { Bar, Fir, Solid }
 import ./space { vec }
 
 const ember = Spark {
@@ -153,6 +154,58 @@ test "no spark or piece gets out of a room with thin walls" (seed: u64, speed: a
     expect step.path.to.max_abs_component() < 0.9995
     expect ember.now <= step.tick < ember.dies and step.heat <= ember.heat
   }
+}
+
+fn expect_to_stay_outside(solid: Solid, seed: u64) {
+  var rng = random.new(seed)
+  parts = solid.shapes()
+  obstacles = Obstacles(parts)
+
+  // The spark starts just outside, where a line from far away meets the solid.
+  heading = any_heading(edit rng)
+  target = if solid is :ground(floor) {
+    vec(0.0, floor.level - 1.0, 0.0)
+  } else {
+    point_in(parts[rng.below(parts.size)], edit rng)
+  }
+
+  line = Segment { from: target - heading * 1e5, to: target }
+  meeting = obstacles.first_contact(line) else panic("the line ends inside")
+  position = line.at(meeting.fraction) - heading * 0.002
+  spark = Spark {
+    ..ember,
+    dies: 120,  // This life is too short for a touch to shorten.
+    position,
+    velocity: heading * any_scale(edit rng, 0.5, 1000.0),
+    bounce: F64(rng.below(3)) / 2.0,
+    seed,
+  }
+
+  steps = follow(spark, still_air(), obstacles)
+  expect steps.size == if parts.any(shape => holds(shape, position)) { 0 } else { 20 }
+  for step in steps {
+    for tenth in 0..=10 {
+      expect not parts.any(shape => holds(shape, step.path.at(F64(tenth) / 10.0)))
+    }
+  }
+}
+
+test "a spark that's thrown at any solid stays out of it, and isn't lost" (
+  solid: Solid,
+  seed: u64,
+) {
+  expect_to_stay_outside(solid, seed)
+}
+
+test "a spark that skims down a needle isn't rounded into it" {
+  expect_to_stay_outside(
+    :fir(Fir { at: [0.0, 0.0, -4883.0], height: 9957.0, radius: 1.002 }),
+    14828955746392472782,
+  )
+  expect_to_stay_outside(
+    :fir(Fir { at: [0.0, 0.0, 1568.0], height: 611.0, radius: 0.001 }),
+    18130481395600372077,
+  )
 }
 
 // Returns three walls of a cube, each a millimeter thick.
