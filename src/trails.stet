@@ -18,17 +18,31 @@ const silver_fraction = 0.4142135623730951
 // A step as the camera sees it. Only the `nearby` shapes could hide any of it.
 data Streak { step: Step, lens: Lens, local: Segment, light: Vec, nearby: List<Shape> }
 
+// A line from the spark, at a fraction of its tick, to a part of the lens. Rounding may put a point
+// of the rim just outside it.
+data Ray { moment: F64, aperture: Place }
+  where 0.0 <= moment <= 1.0 and aperture.length_squared() <= 1.000000001
+
 pub fn hits_of(step: Step, lens: Lens, obstacles: Obstacles) -> List<Hit> {
-  local = Segment { from: lens.to_local(step.path.from), to: lens.to_local(step.path.to) }
+  // A pixel gets light only if a ray reaches it, and no shape near the spark's light blocks that
+  // ray.
+  claim if succeeds {
+    every hit in result {
+      any ray: Ray {
+        reaches(ray, local_path(step, lens), lens, hit.pixel)
+          and is_clear(ray, step, lens, obstacles)
+      }
+    }
+  }
+
+  local = local_path(step, lens)
   if min(local.from.z, local.to.z) < nearest_depth { return [] }
   start = lens.project(local.from, Place.zero())
   end = lens.project(local.to, Place.zero())
   reach = max(lens.blur(local.from.z).abs(), lens.blur(local.to.z).abs()) + 0.5
   if is_outside(start.min(end), start.max(end), reach, lens) { return [] }
 
-  // Every ray stays within this margin of the line from the step's middle to the lens's.
-  margin = max(lens.radius, (step.path.to - step.path.from).length() / 2.0)
-  nearby = obstacles.near(Segment { from: step.path.at(0.5), to: lens.at }, margin)
+  nearby = shapes_near(step, lens, obstacles)
   brightness = step.power * step.glint * counts_per_tick / local.at(0.5).length_squared()
   streak = Streak { step, lens, local, light: color(step.heat) * brightness, nearby }
 
@@ -38,6 +52,50 @@ pub fn hits_of(step: Step, lens: Lens, obstacles: Obstacles) -> List<Hit> {
 
   // The rays of successive steps fill each other's gaps, but a flash has to be smooth by itself.
   streak.as_rays(samples(3.0 + 12.0 * reach * length + 0.3 * reach * reach * max(step.glint, 1.0)))
+}
+
+// A sharp spark's ray lands beside the pixel, and a blurred one's is aimed at it.
+spec fn reaches(ray: Ray, local: Segment, lens: Lens, pixel: Int) -> Bool {
+  point = local.at(ray.moment)
+  is_beside(pixel, lens.project(point, ray.aperture), lens) or any y in 0..lens.height {
+    any x in 0..lens.width {
+      pixel == y * lens.width + x
+        and identical(
+          ray.aperture,
+          aimed(offset_of(x, y, lens.project(point, Place.zero())), lens.blur(point.z)),
+        )
+    }
+  }
+}
+
+spec fn is_beside(pixel: Int, place: Place, lens: Lens) -> Bool {
+  (place.x - 0.5).floor().to_int(-1, lens.width - 1) is some(left)
+    and (place.y - 0.5).floor().to_int(-1, lens.height - 1) is some(top)
+    and any y in 0..lens.height {
+      any x in 0..lens.width {
+        pixel == y * lens.width + x and left <= x <= left + 1 and top <= y <= top + 1
+      }
+    }
+}
+
+spec fn is_clear(ray: Ray, step: Step, lens: Lens, obstacles: Obstacles) -> Bool {
+  line = Segment { from: step.path.at(ray.moment), to: lens.point_on(ray.aperture) }
+  axis = Segment { from: step.path.at(0.5), to: lens.at }
+  width = max(lens.radius, (step.path.to - step.path.from).length() / 2.0)
+  every shape: Shape {
+    if obstacles.is_near(shape, axis, width) { shape.contact(line) is none }
+  }
+}
+
+fn local_path(step: Step, lens: Lens) -> Segment {
+  Segment { from: lens.to_local(step.path.from), to: lens.to_local(step.path.to) }
+}
+
+// Returns every shape that could block one of the step's rays, and perhaps some others.
+fn shapes_near(step: Step, lens: Lens, obstacles: Obstacles) -> List<Shape> {
+  // Every ray stays within this margin of the line from the step's middle to the lens's.
+  margin = max(lens.radius, (step.path.to - step.path.from).length() / 2.0)
+  obstacles.near(Segment { from: step.path.at(0.5), to: lens.at }, margin)
 }
 
 // Returns a spark's light as red, green and blue, from yellow at a heat of 1 to dull red near 0.
@@ -60,21 +118,29 @@ fn least_blur(local: Segment, lens: Lens) -> F64 {
 
 fn samples(wanted: F64) -> Int { wanted.to_int_clamped(1, most_samples) }
 
-// Whether a solid is between the spark, at this fraction of its tick, and this part of the lens.
-fn Streak.is_hidden(self, moment: F64, aperture: Place) -> Bool {
+spec fn Streak.lights(self, pixel: Int) -> Bool {
+  any ray: Ray { reaches(ray, @local, @lens, pixel) and not @is_hidden(ray) }
+}
+
+fn Streak.is_hidden(self, ray: Ray) -> Bool {
   @nearby.any(shape => {
-    shape.contact(Segment { from: @step.path.at(moment), to: @lens.point_on(aperture) }) is not none
+    shape.contact(Segment { from: @step.path.at(ray.moment), to: @lens.point_on(ray.aperture) })
+      is not none
   })
 }
 
 // Draws a nearly sharp spark, by rays that are spread over the aperture and over the tick.
 fn Streak.as_rays(self, count: Int) -> List<Hit> {
+  claim if succeeds {
+    every hit in result { @lights(hit.pixel) }
+  }
+
   light = @light / F64(count)
   var hits = List<Hit>(), moment = F64(@step.seed >> 32) / 4_294_967_296.0
   hits.reserve(4 * count)
   for aperture in Spiral(count, F64(@step.seed & 0xffff) / 65_536.0 * tau) {
     moment = (moment + silver_fraction).floor_mod(1.0)
-    if @is_hidden(moment, aperture) { continue }
+    if @is_hidden(Ray { moment, aperture }) { continue }
     spread(light, @lens.project(@local.at(moment), aperture), @lens, edit hits)
   }
 
@@ -83,6 +149,10 @@ fn Streak.as_rays(self, count: Int) -> List<Hit> {
 
 // Draws a blurred spark as a row of disks, with one ray for each of their pixels.
 fn Streak.as_disks(self, count: Int) -> List<Hit> {
+  claim if succeeds {
+    every hit in result { @lights(hit.pixel) }
+  }
+
   var hits = List<Hit>()
   for disk in 0..count {
     moment = (F64(disk) + 0.5) / F64(count)
@@ -94,12 +164,9 @@ fn Streak.as_disks(self, count: Int) -> List<Hit> {
     (left, right) = covered(center.x, radius, @lens.width)
     for y in top..bottom {
       for x in left..right {
-        offset = vec2(F64(x) + 0.5 - center.x, center.y - F64(y) - 0.5)
-        distance = offset.length()
-        cover = min(radius + 0.5 - distance, 1.0)
-        if cover <= 0.0 or @is_hidden(moment, offset / max(distance, radius).copysign(blur)) {
-          continue
-        }
+        offset = offset_of(x, y, center)
+        cover = min(radius + 0.5 - offset.length(), 1.0)
+        if cover <= 0.0 or @is_hidden(Ray { moment, aperture: aimed(offset, blur) }) { continue }
 
         hits.push(Hit { pixel: y * @lens.width + x, counts: Counts.rounded(light * cover) })
       }
@@ -109,6 +176,16 @@ fn Streak.as_disks(self, count: Int) -> List<Hit> {
   hits
 }
 
+// Returns how far a pixel's center is to the right of a disk's, and above it.
+fn offset_of(x: Int, y: Int, center: Place) -> Place {
+  vec2(F64(x) + 0.5 - center.x, center.y - F64(y) - 0.5)
+}
+
+// Returns the part of the aperture whose light lands at this offset in a disk, or nearest to it.
+fn aimed(offset: Place, blur: F64) -> Place {
+  offset / max(offset.length(), blur.abs()).copysign(blur)
+}
+
 // Returns the range of rows or columns that a disk reaches, and that are in the picture.
 fn covered(center: F64, radius: F64, size: Int) -> (Int, Int) {
   ((center - radius).to_int_clamped(0, size), (center + radius + 1.0).to_int_clamped(0, size))
@@ -116,6 +193,9 @@ fn covered(center: F64, radius: F64, size: Int) -> (Int, Int) {
 
 // Shares a ray's light among the four pixels whose centers are around it.
 fn spread(light: Vec, place: Place, lens: Lens, edit hits: List<Hit>) {
+  claim hits.size >= old hits.size and hits[..old hits.size] == old hits
+  claim every hit in hits[old hits.size..] { is_beside(hit.pixel, place, lens) }
+
   corner = (place - vec2(0.5, 0.5)).map(F64.floor)
   left = corner.x.to_int(-1, lens.width - 1) else return
   top = corner.y.to_int(-1, lens.height - 1) else return
