@@ -1,4 +1,5 @@
 import random
+import ./geometry { any_heading, any_scale }
 import ./sensor { Sensor }
 import ./shapes { Shape }
 import ./solids { Bar, Solid }
@@ -19,9 +20,9 @@ fn flash_at(at: Vec) -> Step {
   Step { tick: 0, path: Segment { from: at, to: at }, heat: 1.0, power: 0.04, glint: 25.0, seed: 7 }
 }
 
-fn seen(step: Step, in_the_way: List<Shape> = []) -> Sensor {
-  var raw = Sensor(41, 41)
-  raw.collect(hits_of(step, camera, Obstacles(in_the_way)))
+fn seen(step: Step, in_the_way: List<Shape> = [], lens: Lens = camera) -> Sensor {
+  var raw = Sensor(lens.width, lens.height)
+  raw.collect(hits_of(step, lens, Obstacles(in_the_way)))
   raw
 }
 
@@ -92,6 +93,127 @@ test "no light lands inside a silhouette" (seed: u32) {
   for pixel, counts in seen(Step { ..flash_at(from), path }, [ball]).pixels {
     if F64(pixel % 41 - 20).hypot(F64(pixel / 41 - 20)) < 8.5 { expect counts == Counts {} }
   }
+}
+
+// The pole is far from the middle of the step, and much further than the lens is wide.
+test "a fast spark doesn't shine through a thin pole" {
+  (depth, radius) = each((4.1, 0.0), (4.1, 0.02), (40.0, 0.1))  // The last is drawn as disks.
+  (side, column) = each((-0.3, 5), (0.3, 35))
+  path = Segment { from: vec(-0.1, 0.0, 1.0) * depth, to: vec(0.1, 0.0, 1.0) * depth }
+  step = Step { ..flash_at(space.zero), path }
+  lens = Lens { ..camera, radius }
+  pole = Solid.pole(solids.Pole { from: [side, -1.0, 4.0], to: [side, 1.0, 4.0], radius: 0.025 })
+  raw = seen(step, pole.shapes(), lens)
+  expect red_at(seen(step, [], lens), column, 20) > 0.0
+  for y in 0..41 { expect red_at(raw, column, y) == 0.0 }
+  expect red_at(raw, column - 3, 20) > 0.0 and red_at(raw, column + 3, 20) > 0.0
+}
+
+test "a speck on any ray of any step is among the shapes near it" (seed: u32) {
+  var rng = random.new(seed)
+  lens = Lens {
+    ..camera,
+    at: any_heading(edit rng) * any_scale(edit rng, 0.1, 1e4),
+    frame: Frame.facing(any_heading(edit rng)),
+    radius: any_scale(edit rng, 1e-4, 5.0),
+  }
+
+  from = lens.at + any_heading(edit rng) * any_scale(edit rng, 0.01, 1e4)
+  path = Segment { from, to: from + any_heading(edit rng) * any_scale(edit rng, 1e-4, 5.0) }
+  for moment in [0.0, rng.float(), 1.0] {
+    turn = rng.float() * tau
+    line = Segment { from: path.at(moment), to: lens.point_on(vec2(turn.cos(), turn.sin())) }
+    for along in [0.0, rng.float(), 1.0] {
+      speck = Shape.ball(shapes.Ball { center: line.at(along), radius: 1e-9 })
+      expect shapes_near(Step { ..flash_at(from), path }, lens, Obstacles([speck])) == [speck]
+    }
+  }
+}
+
+test "a ray that's aimed at a pixel of a disk lands on it" {
+  point = vec(0.03, -0.05, each(2.0, 20.0))
+  (x, y) = (each(19, 24), each(18, 25))
+  aperture = aimed(offset_of(x, y, camera.project(point, Place.zero())), camera.blur(point.z))
+  expect (camera.project(point, aperture) - vec2(F64(x) + 0.5, F64(y) + 0.5)).length() < 1e-9
+}
+
+// Returns the share of a step's light that gets past a ball, and the middle of where it lands. It
+// follows a grid of lines from the lens through the spark, to where they cross the plane of focus.
+fn plain_light(path: Segment, ball: shapes.Ball) -> (F64, Place) {
+  var tried = 0.0, clear = 0.0, total = Place.zero()
+  for line in 0..30 * 30 * 30 {
+    cell = vec(F64(line % 30), F64(line / 30 % 30), F64(line / 900)).map(n => (n + 0.5) / 30.0)
+    eye = vec(cell.x - 0.5, cell.y - 0.5, 0.0) * 0.4
+    if eye.length() > 0.2 { continue }
+    tried += 1.0
+    sight = path.from.mix(path.to, cell.z) - eye
+    closest = ((ball.center - eye).dot(sight) / sight.length_squared()).clamp(0.0, 1.0)
+    if (eye + sight * closest - ball.center).length() <= ball.radius { continue }
+    in_focus = eye + sight * (4.0 / sight.z)
+    total += vec2(20.5 + 50.0 * in_focus.x, 20.5 - 50.0 * in_focus.y)
+    clear += 1.0
+  }
+
+  (clear / tried, total / clear)
+}
+
+test "a partly hidden streak has the light that plain rays give, in the same place" {
+  depth = each(2.5, 3.5, 4.0, 4.8, 9.0)
+  path = Segment { from: vec(-0.04, -0.01, 1.0) * depth, to: vec(0.04, 0.03, 1.0) * depth }
+  ball = shapes.Ball { center: each(vec(0.12, 0.05, 2.0), vec(-0.03, -0.1, 1.0)), radius: 0.12 }
+  step = Step { ..flash_at(space.zero), path, power: 0.0002, glint: 5000.0 }
+  raw = seen(step, [:ball(ball)])
+  var middle = Place.zero()
+  for pixel, counts in raw.pixels {
+    middle += vec2(F64(pixel % 41) + 0.5, F64(pixel / 41) + 0.5) * F64(counts.red)
+  }
+
+  (share, place) = plain_light(path, ball)
+  expect 0.3 < share < 0.9
+  expect (total_red(raw) / (1e10 / (depth * depth))).is_near(share, 0.02)
+  expect (middle / total_red(raw) - place).length() < 0.15
+}
+
+test "the aperture doesn't change how much light a moving spark gives" (seed: u32) {
+  var rng = random.new(seed)
+  middle = vec(0.0, 0.0, 2.5 + 5.0 * rng.float())
+  half = space.random_direction(edit rng) * 0.1 * rng.float()
+  step = Step { ..flash_at(middle), path: Segment { from: middle - half, to: middle + half } }
+  lens = Lens { ..camera, radius: 0.3 * rng.float() }
+
+  // A disk is made of whole pixels. At worst, with a radius of 3.1, they miss its area by 1.53%.
+  error = if lens.blur(middle.z).abs() < 3.0 { 1e-5 } else { 0.016 }
+  expect (total_red(seen(step, [], lens)) * middle.length_squared() / 1e10).is_near(1.0, error)
+}
+
+test "a smaller picture is a crop of a larger one, even at its edges" (seed: u32) {
+  var rng = random.new(seed)
+  from = vec(rng.normal() * 0.04, rng.normal() * 0.03, 1.0) * (2.5 + 3.0 * rng.float())
+  path = Segment {
+    from,
+    to: from + space.random_direction(edit rng) * any_scale(edit rng, 0.001, 1.0),
+  }
+
+  step = Step { ..flash_at(from), path }
+  whole = seen(step)
+  for pixel, counts in seen(step, [], Lens { ..camera, width: 11, height: 7 }).pixels {
+    expect F64(counts.red).is_near(red_at(whole, 15 + pixel % 11, 17 + pixel / 11), 2.0)
+  }
+}
+
+test "a spark is seen only if all of its step is a centimeter in front of the lens" {
+  pinhole = Lens { ..camera, radius: 0.0 }
+  (close, far) = (vec(0.0, 0.0, 0.0099), vec(0.0, 0.0, 0.0101))
+  path = each(Segment { from: close, to: far }, Segment { from: far, to: close })
+  expect seen(Step { ..flash_at(far), path }, [], pinhole) == Sensor(41, 41)
+  expect total_red(seen(flash_at(far), [], pinhole)) > 0.0
+}
+
+test "a step's heat sets the color of its counts" {
+  heat = each(0.0, 0.3, 1.0)
+  counts = seen(Step { ..flash_at(vec(0.0, 0.0, 4.0)), heat }).pixels[20 * 41 + 20]
+  light = vec(F64(counts.red), F64(counts.green), F64(counts.blue))
+  expect (light - color(heat) * 1e10 / 16.0).length() < 10.0
 }
 
 test "a spark behind the camera or outside the picture adds nothing" {
