@@ -21,6 +21,10 @@ pub fn expose(world: World, shutter: Shutter) -> Sensor {
     }
   }
 
+  claim if succeeds {
+    result.width == world.lens.width and result.height == world.lens.height
+  }
+
   claim if succeeds { backdrop.counts_each_tick(world) returns _ }
 
   rates = backdrop.counts_each_tick(world)

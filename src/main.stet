@@ -8,7 +8,7 @@ import ./exposure
 import ./meter { Percent }
 import ./photo
 import ./scene { Aperture, Scene }
-import ./sensor { Overflow, Sensor, Side }
+import ./sensor { Cell, Overflow, Sensor, Side, count_in }
 import ./shutter { Seconds }
 import ./space { Length }
 
@@ -70,6 +70,16 @@ fn main() -> u8 {
 }
 
 fn run(command: Command, out: Path?) {
+  // A photograph is written only if it keeps to the share that the user allowed.
+  claim before photo.Photo.ppm(picture) {
+    match command {
+      :shoot(_, _, metering) =>
+        last read_scene returned setup and picture.keeps_to(metering.burn else setup.camera.burn)
+      :develop(_, metering) => picture.keeps_to(metering.burn else 0.5)
+      :expose(_, _) | :add(_) => false
+    }
+  }
+
   match command {
     :shoot(file, dials, metering) => {
       setup = dials.applied_to(read_scene(file, out))
@@ -137,6 +147,17 @@ fn read_raw(file: cli.File, out: Path?) -> Sensor {
 }
 
 fn add_raws(files: Raws, out: Path?) -> Sensor {
+  claim if succeeds { read_raw.calls.size == files.size }
+  claim if succeeds {
+    every cell: Cell {
+      count_in(result.pixels, cell) == read_raw.calls.sum(call => if call.result is some(raw) {
+        count_in(raw.pixels, cell)
+      } else {
+        0
+      })
+    }
+  }
+
   var sum = read_raw(files[0], out)
   for file in files[1..] {
     raw = read_raw(file, out)

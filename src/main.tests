@@ -96,6 +96,46 @@ test "back-to-back raw files add up to the long one, and develop as it's shot" w
   })
 }
 
+test "any number of raw files add up, in any order" with scenarios {
+  with_tool(() => {
+    first = output_of("expose scene.json --shutter 0.1", "a")
+    _ = output_of("expose scene.json --open 0.1 --shutter 0.001", "b")
+    _ = output_of("expose scene.json --open 0.101 --shutter 0.099", "c")
+    expect output_of("add a") == first
+    expect output_of("add c a b") == output_of("expose scene.json")
+    expect output_of("add c a") != output_of("expose scene.json")
+  })
+}
+
+test "raw files that differ in just one side are refused" with scenarios {
+  (option, size) = each(("--width 19", "19 by 10"), ("--height 11", "20 by 11"))
+  with_tool(() => {
+    _ = output_of("expose scene.json --shutter 0", "a")
+    _ = output_of("expose scene.json --shutter 0 {option}", "b")
+    expect run_command("add a a b") == refused("b is {size}, but a is 20 by 10")
+  })
+}
+
+test "no command overwrites any of its inputs" with scenarios {
+  (command, input) = each(
+    ("expose scene.json", "scene.json"),
+    ("develop a", "a"),
+    ("add a b", "a"),
+    ("add a b", "b"),
+  )
+  with_tool(() => {
+    for name in ["a", "b"] { write_file(name, bytes.encode(Sensor(1, 1))) }
+    before = read_file_bytes(input)
+    expect run_command("{command} -o {input}")
+      == refused("{input} is an input, so it can't be the output too")
+    expect read_file_bytes(input) == before
+  })
+}
+
+test "whatever fails, a raw file is whole or missing" with scenarios {
+  with_tool(() => check_all_or_nothing("expose scene.json --shutter 0.02 -o out"))
+}
+
 test "raw files that are cut short, or that don't fit together, are refused" with scenarios {
   with_tool(() => {
     wide = output_of("expose scene.json", "wide")

@@ -12,9 +12,14 @@ pub data Photo { width: Side, height: Side, white: White, pixels: List<Pixel> }
 
 spec fn is_burned(pixel: Pixel) -> Bool { max(pixel.red, max(pixel.green, pixel.blue)) == 255 }
 
+pub spec fn Photo.keeps_to(self, burn: Percent) -> Bool {
+  meter.is_within(@pixels.count(is_burned), @pixels.size, burn)
+}
+
 pub fn develop(raw: Sensor, burn: Percent) -> Photo {
+  claim result.width == raw.width and result.height == raw.height
   claim result.pixels.size == raw.width * raw.height
-  claim meter.is_within(result.pixels.count(is_burned), result.pixels.size, burn)
+  claim result.keeps_to(burn)
 
   light = halo.with_halos(raw)
   white = meter.white_point(light, burn)
@@ -42,11 +47,18 @@ fn to_srgb(linear: F64) -> F64 {
 }
 
 pub fn Photo.burned_pixels(self) -> Int {
+  claim result == @pixels.count(is_burned)
+
   @pixels.count(pixel => pixel.red == 255 or pixel.green == 255 or pixel.blue == 255)
 }
 
 // Returns the picture as a binary PPM file.
 pub fn Photo.ppm(self) -> List<u8> {
+  // The file has just the photograph's own pixels, so no more of them are burned.
+  claim result
+    == "P6\n{@width} {@height}\n255\n".bytes
+      + @pixels.flat_map(pixel => [pixel.red, pixel.green, pixel.blue])
+
   var file = "P6\n{@width} {@height}\n255\n".into_bytes()
   for pixel in @pixels { file.extend([pixel.red, pixel.green, pixel.blue]) }
   file
