@@ -129,6 +129,25 @@ test "a spark flashes as it splits, and so does each piece, but their pieces don
     == 1 + pieces.size
 }
 
+test "a spark splits in midlife, and its pieces fly apart and fall slower" (seed: u64) {
+  var steps = List<Step>()
+  pieces =
+    fly(Spark { ..ember, dies: 300, split: 1.0, seed }, still_air(), open_space(), edit steps)
+  expect 30 < steps.size <= 131
+  last = steps[steps.size - 1].path
+  velocity = (last.to - last.from) * 1000.0
+  for piece in pieces {
+    expect (piece.velocity - velocity).length().is_near(1.0 + 0.4 * velocity.length(), 1e-9)
+    expect piece.fall_speed < ember.fall_speed
+    expect piece.bounce == ember.bounce and piece.flicker == ember.flicker
+  }
+}
+
+test "a spark flickers 8 to 48 times a second" (seed: u64) {
+  steps = follow(Spark { ..ember, flicker: 0.5, seed }, still_air(), open_space())
+  expect 8 <= steps.chunks_by(step => step.glint > 1.0).size / 2 <= 48
+}
+
 test "a spark shines with its own power, and flickers by its own amount" {
   flicker = each(0.0, 0.25, 1.0)
   steps = follow(Spark { ..ember, power: 7.0, flicker }, still_air(), open_space())

@@ -78,3 +78,13 @@ test "distant shapes are left out" {
   segment = Segment { from: vec(3.0, -5.0, 0.0), to: vec(3.0, 5.0, 0.0) }
   expect Obstacles(row).near(segment, 0.1) == [row[3]]
 }
+
+// A search that kept these would give the same pictures, but slowly.
+test "a shape is left out if a segment stops short of its box, or passes one of its edges" {
+  tree = Obstacles([Shape.ball(shapes.Ball { center: space.zero, radius: 1.0 })])
+  axes = [vec(1.0, 0.0, 0.0), space.up, vec(0.0, 0.0, 1.0)]
+  axis = each(0..3)
+  (out, across) = (axes[axis] * each(-1.0, 1.0), axes[(axis + 1) % 3])
+  expect tree.near(Segment { from: out * 1.2, to: out * 3.0 }, 0.1).is_empty()
+  expect tree.near(Segment { from: out * 2.3, to: across * 2.3 }, 0.1).is_empty()
+}

@@ -55,6 +55,23 @@ test "a line along a cone's axis meets its base or its side" {
   expect (side.normal - vec(3.0, 2.0, 0.0) / (13.0).sqrt()).length() < 1e-12
 }
 
+test "a line that's off center meets a round shape where its normal slants" {
+  shape = each(
+    Shape.ball(Ball { center: space.zero, radius: 5.0 }),
+    Shape.cone(Cone {
+      base: -space.up,
+      axis: space.up,
+      length: 2.0,
+      base_radius: 5.0,
+      tip_radius: 5.0,
+    }),
+  )
+  contact = shape.contact(Segment { from: vec(3.0, 0.0, -9.0), to: vec(3.0, 0.0, 1.0) })
+    else panic("it's in the way")
+  expect contact.fraction.is_near(0.5, 1e-12)
+  expect (contact.normal - vec(0.6, 0.0, -0.8)).length() < 1e-12
+}
+
 test "a segment of no length touches a shape only from inside" {
   shape = samples[each(0..4)]
   inside = vec(0.1, 0.2, -0.1)

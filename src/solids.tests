@@ -35,6 +35,20 @@ test "a fir is as tall and as wide as it says, over a bare trunk" {
   expect holds(fir, 0.0, 1.0, 0.0) and not holds(fir, 1.0, 1.0, 0.0)
 }
 
+test "a fir narrows toward its top" {
+  fir = `{"shape": "fir", "at": [0, 0, 0], "height": 10, "radius": 2}`
+  for tenths in 15..100 {
+    y = F64(tenths) / 10.0
+    expect holds(fir, 0.0, y, 0.0) and not holds(fir, 2.4 - 0.22 * y, y, 0.0)
+  }
+}
+
+test "a girder's plates are an eighth as thick as its shorter side" {
+  girder = `{"shape": "girder", "from": [0, 0, 0], "to": [4, 0, 0], "width": 0.8, "depth": 2}`
+  expect holds(girder, 2.0, 0.0, 0.049) and not holds(girder, 2.0, 0.0, 0.051)
+  expect holds(girder, 2.0, 0.901, 0.3) and not holds(girder, 2.0, 0.899, 0.3)
+}
+
 test "a solid with no length or size is refused" {
   solid = each(
     `{"shape": "pole", "from": [1, 1, 1], "to": [1, 1, 1], "radius": 1}`,

@@ -226,6 +226,15 @@ test "a disk whose center is outside the picture lights its edge, and doesn't wr
   expect red_at(raw, 40, 20) > 0.0 and red_at(raw, 0, 20) == 0.0 and red_at(raw, 0, 21) == 0.0
 }
 
+test "a disk lights each edge from outside, even if just one end of its step is blurred" {
+  tall = Lens { ..camera, width: 11 }
+  toward =
+    each(vec(0.05, 0.0, 1.0), vec(-0.05, 0.0, 1.0), vec(0.0, 0.125, 1.0), vec(0.0, -0.125, 1.0))
+  (from, to) = each((2.0, 2.0), (2.0, 4.0), (4.0, 2.0))
+  path = Segment { from: toward * from, to: toward * to }
+  expect total_red(seen(Step { ..flash_at(space.zero), path }, [], tall)) > 0.0
+}
+
 test "a spark cools from yellow to dull red" {
   expect color(1.0).y > 0.5 * color(1.0).x and color(1.0).z < 0.2 * color(1.0).x
   expect color(0.1).y < 0.05 * color(0.1).x and 0.0 < color(0.1).x < 0.05 * color(1.0).x
