@@ -20,6 +20,38 @@ test "a column leans downwind" {
   expect air.velocity(vec(0.5, 2.0, 0.0), 0.0).y > 2.0 * air.velocity(vec(-0.5, 2.0, 0.0), 0.0).y
 }
 
+test "a column stands at its foot, and leans, widens and fades as it rises" {
+  wind = vec(1.0, 0.0, -2.0)
+  air = Air(Wind { velocity: [1.0, 0.0, -2.0] }, [Column { ..fire, at: [5.0, 6.0, 7.0] }], 1)
+  expect air.velocity(vec(5.0, 6.0, 7.0), 0.0) == wind + space.up * 3.0
+
+  // At its height it has leaned by a second of wind, and its radius has grown from 0.5 to 0.98.
+  top = vec(5.0, 10.0, 7.0) + wind
+  expect (air.velocity(top, 0.0) - wind - space.up * 3.0 * (-1.0).exp()).length() < 1e-12
+  side = each(vec(0.98, 0.0, 0.0), vec(0.0, 0.0, -0.98))
+  expect air.velocity(top + side, 0.0).y.is_near(3.0 * (-2.0).exp(), 1e-12)
+}
+
+test "the wind carries the eddies along" (seed: u32) {
+  (wind, at) = (vec(1.0, 2.0, 3.0), vec(0.3, -0.7, 0.2))
+  calm = Air(Wind { swirl: 1.0 }, [], seed).velocity(at, 2.0)
+  windy =
+    Air(Wind { velocity: [1.0, 2.0, 3.0], swirl: 1.0 }, [], seed).velocity(at + wind * 2.0, 2.0)
+  expect (windy - wind - calm).length() < 1e-9
+}
+
+test "larger eddies are the same ones, further apart and slower to change" (seed: u32) {
+  at = vec(0.3, -0.7, 0.2)
+  small = Air(Wind { swirl: 1.0 }, [], seed)
+  large = Air(Wind { swirl: 1.0, eddy_size: 3.0 }, [], seed)
+  expect (large.velocity(at * 3.0, 6.0) - small.velocity(at, 2.0)).length() < 1e-9
+  expect small.velocity(at, 2.0) != small.velocity(at, 3.0)
+
+  sizes = large.waves.map(wave => tau / wave.direction.length())
+  expect sizes[0].is_near(6.0, 1e-9) and sizes[wave_count - 1].is_near(1.5, 1e-9)
+  expect large.waves[0].push.length() > large.waves[wave_count - 1].push.length()
+}
+
 test "eddies are about as fast as the swirl, and air doesn't pile up in them" (seed: u32) {
   air = Air(Wind { swirl: 2.0 }, [], seed)
   var rng = random.new(seed), squares = 0.0

@@ -28,3 +28,12 @@ test "a silhouette out of focus fades across the width of its blur" {
   expect shares[16..].all(share => share.is_near(wall_shade, 1e-6))
   for x in 6..14 { expect shares[x] > shares[x + 1] }
 }
+
+test "just the pixels within two of a visible change get more rays" {
+  var draft = List.filled(9 * 8, vec(1.0, 1.0, 1.0))
+  draft[4 * 9 + 3].y = 1.1
+  draft[8].z = 1.05
+  for pixel in 0..draft.size {
+    expect is_busy(draft, 9, pixel) == (1 <= pixel % 9 <= 5 and 2 <= pixel / 9 <= 6)
+  }
+}

@@ -34,6 +34,40 @@ test "haze adds up the lamp's light along the line of sight, as far as the first
   expect (seen - surface).x.is_near(stepped * 8.0 * 0.5 / (4.0 * pi), 1e-5)
 }
 
+test "haze glows against the open sky too" {
+  hazy = Lighting { sky: Sky { haze: 0.5 }, lamps: [Lamp { ..lamp, radius: 4.0 }] }
+
+  // The line passes 3 meters from the lamp, which its radius softens to 5, after 5 meters.
+  seen = hazy.seen(vec(3.0, -3.0, 0.0), space.up, Obstacles([]))
+  expect (seen - vec(8.0, 4.0, 0.0) * 0.5 / (4.0 * pi) * (0.75 * pi / 5.0)).length() < 1e-5
+}
+
+test "a lamp's light falls off with its slant, its distance and its radius" {
+  lit = Lighting { sky: Sky {}, lamps: [Lamp { ..lamp, at: [4.0, 3.0, 0.0], radius: 2.0 }] }
+  light = lit.surface(space.zero, space.up, Obstacles([]))
+  expect (light - vec(8.0, 4.0, 0.0) * reflectance * 0.6 / (29.0 * pi)).length() < 1e-12
+}
+
+test "the sky lights a solid's top fully, its side by half, and not its underside" {
+  dusk = Lighting { sky: Sky { zenith: [1.0, 1.0, 1.0] }, lamps: [] }
+  (normal, share) = each((space.up, 1.0), (vec(1.0, 0.0, 0.0), 0.5), (down, 0.0))
+  expect dusk.surface(space.zero, normal, Obstacles([])).x == reflectance * share
+}
+
+test "the sky and each lamp add their own light" {
+  sky = Sky { zenith: [0.0, 0.1, 0.2], haze: 0.1 }
+  dark = Sky { haze: 0.1 }
+  other = Lamp { at: [2.0, 1.0, 1.0], color: [0.0, 1.0, 5.0] }
+  direction = each(down, space.up)
+  lights = [
+    Lighting { sky, lamps: [lamp, other] },
+    Lighting { sky, lamps: [] },
+    Lighting { sky: dark, lamps: [lamp] },
+    Lighting { sky: dark, lamps: [other] },
+  ].map(lit => lit.seen(space.up, direction, Obstacles(ground())))
+  expect (lights[0] - lights[1] - lights[2] - lights[3]).length() < 1e-12
+}
+
 test "it's dark inside a solid" {
   hazy = Lighting { sky: Sky { zenith: [1.0, 1.0, 1.0], haze: 0.5 }, lamps: [lamp] }
   expect hazy.seen(down, space.up, Obstacles(ground())) == space.zero

@@ -35,3 +35,8 @@ test "a count that's too large is refused and not capped" {
   var sum = lit([full])
   expect sum.add(lit([one])) fails Overflow {}
 }
+
+test "light is rounded to the nearest count, and refused if no count can hold it" {
+  expect Counts.rounded(space.vec(0.49, 0.51, 7.0)) == Counts { red: 0, green: 1, blue: 7 }
+  expect Counts.rounded(space.vec(0.0, 0.0, 2e18)) fails Overflow {}
+}
