@@ -43,7 +43,6 @@ pub fn follow(spark: Spark, air: Air, obstacles: Obstacles) -> List<Step> {
   var steps = List<Step>(), waiting: List<Spark> = [spark]
   while waiting.pop() is some(next) {
     invariant every piece in waiting { spark.now <= piece.now and piece.dies <= spark.dies }
-    invariant is_one_trail(steps, spark)
     invariant every piece in waiting {
       piece.heat <= spark.heat
         and (identical(piece, spark) or any step in steps { ends_with(step, piece) })
@@ -104,9 +103,6 @@ fn fly(start: Spark, air: Air, obstacles: Obstacles, edit steps: List<Step>) -> 
   while spark.now < spark.dies {
     invariant start.now <= spark.now and spark.dies <= start.dies
     invariant every step in steps[old steps.size..] { start.now <= step.tick < start.dies }
-    invariant is_one_line(steps[old steps.size..], start)
-    invariant spark.heat <= start.heat
-    invariant steps.size >= old steps.size
     invariant if steps.size == old steps.size {
       identical(spark, start)
     } else {

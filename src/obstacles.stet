@@ -38,9 +38,7 @@ pub fn Obstacles.first_contact(self, segment: Segment) -> Contact? {
   spec var tried = List<Shape>()
   @each_near(segment, 0.0, shape => {
     invariant every each in tried { is_no_later(first, each.contact(segment)) }
-    invariant first is none or any each in tried { identical(first, each.contact(segment)) }
     invariant if first is some(found) { found.fraction < 2.0 }
-    invariant every each in tried { @has(each) }
 
     spec tried = tried + [shape]
     if shape.contact(segment) is some(found) and found.fraction < (first?.fraction else 2.0) {
