@@ -24,8 +24,7 @@ data Ray { moment: F64, aperture: Place }
   where 0.0 <= moment <= 1.0 and aperture.length_squared() <= 1.000000001
 
 pub fn hits_of(step: Step, lens: Lens, obstacles: Obstacles) -> List<Hit> {
-  // A pixel gets light only if a ray reaches it, and no shape near the spark's light blocks that
-  // ray.
+  // A pixel gets light only if a ray reaches it, and no nearby shape blocks that ray.
   claim if succeeds {
     every hit in result {
       any ray: Ray {
@@ -78,6 +77,7 @@ spec fn is_beside(pixel: Int, place: Place, lens: Lens) -> Bool {
     }
 }
 
+// This doesn't call `shapes_near` or `is_hidden`, so that a slip in either breaks the proof.
 spec fn is_clear(ray: Ray, step: Step, lens: Lens, obstacles: Obstacles) -> Bool {
   line = Segment { from: step.path.at(ray.moment), to: lens.point_on(ray.aperture) }
   axis = Segment { from: step.path.at(0.5), to: lens.at }
