@@ -21,6 +21,7 @@
 - Sparks don't light the solids. Only lamps and the sky do, and they're always on. Solids cast no shadows in the haze, and don't deflect the wind.
 - A spark that starts inside a solid is never seen, and nor is one that's less than a centimeter in front of the lens.
 - A spark may split in the air or on a hard impact, and its pieces may split once more.
+- A spark that lands without bouncing stops where it lands, however fast it was going, and soon goes out.
 - Adding a source at the end of the list leaves the other sources' sparks as they were.
 - `add` takes any raw files of one size, so it can also make a double exposure of two scenes.
 - A raw file doesn't keep its scene's `burn`, so `develop` uses 0.5% unless it's given `--burn`.
