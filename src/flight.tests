@@ -81,15 +81,26 @@ fn after_impact(velocity: Vec, bounce: Share, seed: u64) -> Spark {
   spark
 }
 
+fn expect_to_bounce_away(seed: u64, bounce: Share) {
+  var rng = random.new(seed)
+  velocity = vec(rng.normal() * 5.0, -0.1 - rng.float() * 5.0, rng.normal())
+  leaving = after_impact(velocity, bounce, seed).velocity
+  expect leaving.length() <= velocity.length() + 1e-12
+
+  // Roughness leaves 91.6% of the rebound, and holding a spark to its old speed takes up to 2.5%.
+  least = if leaving.length().is_near(velocity.length(), 1e-12) { 0.89 } else { 0.91 }
+  expect leaving.y >= -least * bounce * velocity.y - 1e-12
+}
+
 test "a bounce sends a spark away from the solid, and never speeds it up" (
   seed: u64,
   bounce: Share,
 ) {
-  var rng = random.new(seed)
-  velocity = vec(rng.normal() * 5.0, -0.1 - rng.float() * 5.0, rng.normal())
-  leaving = after_impact(velocity, bounce, seed).velocity
-  expect leaving.y >= -0.9 * bounce * velocity.y - 1e-12
-  expect leaving.length() <= velocity.length() + 1e-12
+  expect_to_bounce_away(seed, bounce)
+}
+
+test "a full bounce that's scattered forward is held to its old speed" {
+  expect_to_bounce_away(8323173, 1.0)
 }
 
 test "friction slows a spark that doesn't bounce, and never turns it back" {
