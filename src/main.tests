@@ -96,6 +96,23 @@ test "back-to-back raw files add up to the long one, and develop as it's shot" w
   })
 }
 
+// Counts the burned pixels in a PPM file of the small scene's size.
+fn burned_in(picture: [u8]) -> Int {
+  picture[13..].chunks(3).list().count(pixel => pixel.has(255))
+}
+
+fn scene_that_allows(burn: Percent) -> Text {
+  small_scene.replace(`"width"`, "\"burn\": {burn}, \"width\"")
+}
+
+test "a scene that lets nothing burn has nothing burned when it's developed later" with scenarios {
+  with_tool(() => {
+    write_file("strict.json", scene_that_allows(0))
+    _ = output_of("expose strict.json", "raw")
+    expect burned_in(output_of("develop raw")) == 0
+  })
+}
+
 test "any number of raw files add up, in any order" with scenarios {
   with_tool(() => {
     first = output_of("expose scene.json --shutter 0.1", "a")
