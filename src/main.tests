@@ -113,6 +113,22 @@ test "a scene that lets nothing burn has nothing burned when it's developed late
   })
 }
 
+test "parts of an exposure develop as the strictest of their scenes is shot" with scenarios {
+  shares: List<Percent> = [0, 0.5, 100]
+  (early, late) = (shares[each(0..3)], shares[each(0..3)])
+  with_tool(() => {
+    write_file("early.json", scene_that_allows(early))
+    write_file("late.json", scene_that_allows(late))
+    _ = output_of("expose early.json --shutter 0.1", "a")
+    _ = output_of("expose late.json --open 0.1 --shutter 0.1", "b")
+    _ = output_of("add a b", "sum")
+    picture = output_of("develop sum")
+    expect burned_in(picture) * 100_000 <= 200 * min(early, late).units
+    expect picture == output_of("shoot scene.json --burn {min(early, late)}")
+    expect output_of("develop sum --burn 1") == output_of("shoot scene.json --burn 1")
+  })
+}
+
 test "any number of raw files add up, in any order" with scenarios {
   with_tool(() => {
     first = output_of("expose scene.json --shutter 0.1", "a")
