@@ -24,6 +24,6 @@
 - A spark that lands without bouncing stops where it lands, however fast it was going, and soon goes out.
 - Adding a source at the end of the list leaves the other sources' sparks as they were.
 - `add` takes any raw files of one size, so it can also make a double exposure of two scenes.
-- A raw file doesn't keep its scene's `burn`, so `develop` uses 0.5% unless it's given `--burn`.
+- A raw file keeps its scene's `burn`, and a sum keeps the least of its parts'. `develop` uses that unless it's given `--burn`. A file of the first version has none, and gets 0.5%.
 - An output that's also an input is refused, and a saved file is never left half written.
 - A field that a scene shouldn't have, or a number outside its range, is refused. The ranges keep the arithmetic exact or finite: 16,384 pixels a side, 10 km, a day for each time, 30 seconds for a spark's life, and 100,000 sparks a second from a source.

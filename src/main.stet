@@ -7,6 +7,7 @@ import system
 import ./exposure
 import ./meter { Percent }
 import ./photo
+import ./raw_file { RawFile }
 import ./scene { Aperture, Scene }
 import ./sensor { Cell, Overflow, Sensor, Side, count_in }
 import ./shutter { Seconds }
@@ -75,8 +76,18 @@ fn run(command: Command, out: Path?) {
     match command {
       :shoot(_, _, metering) =>
         last read_scene returned setup and picture.keeps_to(metering.burn else setup.camera.burn)
-      :develop(_, metering) => picture.keeps_to(metering.burn else 0.5)
+      :develop(_, metering) =>
+        last read_raw returned saved and picture.keeps_to(metering.burn else saved.burn)
       :expose(_, _) | :add(_) => false
+    }
+  }
+
+  // A raw file passes on its scene's share, or the least of those that were added.
+  claim before write_raw(written, _) {
+    match command {
+      :expose(_, _) => last read_scene returned setup and written.burn == setup.camera.burn
+      :add(_) => last add_raws returned sum and identical(written, sum)
+      :shoot(_, _, _) | :develop(_, _) => false
     }
   }
 
@@ -88,11 +99,14 @@ fn run(command: Command, out: Path?) {
     }
     :expose(file, dials) => {
       setup = dials.applied_to(read_scene(file, out))
-      write_raw(exposure.expose(setup.world(), setup.shutter()), out)
+      raw = exposure.expose(setup.world(), setup.shutter())
+      write_raw(RawFile { sensor: raw, burn: setup.camera.burn }, out)
     }
     :add(files) => write_raw(add_raws(files, out), out)
-    :develop(file, metering) =>
-      write_photo(read_raw(file, out), metering.burn else meter.usual_burn, out)
+    :develop(file, metering) => {
+      raw = read_raw(file, out)
+      write_photo(raw.sensor, metering.burn else raw.burn, out)
+    }
   }
 }
 
@@ -141,38 +155,45 @@ fn read_scene(file: cli.File, out: Path?) -> Scene {
   }
 }
 
-fn read_raw(file: cli.File, out: Path?) -> Sensor {
-  bytes.try_decode<Sensor>(read_input(file, out))
+fn read_raw(file: cli.File, out: Path?) -> RawFile {
+  bytes.try_decode<RawFile>(read_input(file, out))
     else fail Refusal { message: "{file.text()} isn't a whole file of raw counts" }
 }
 
-fn add_raws(files: Raws, out: Path?) -> Sensor {
+fn add_raws(files: Raws, out: Path?) -> RawFile {
   claim if succeeds { read_raw.calls.size == files.size }
   claim if succeeds {
     every cell: Cell {
-      count_in(result.pixels, cell) == read_raw.calls.sum(call => if call.result is some(raw) {
-        count_in(raw.pixels, cell)
-      } else {
-        0
-      })
+      count_in(result.sensor.pixels, cell)
+        == read_raw.calls.sum(call => if call.result is some(raw) {
+          count_in(raw.sensor.pixels, cell)
+        } else {
+          0
+        })
     }
   }
 
-  var sum = read_raw(files[0], out)
+  claim if succeeds {
+    every call in read_raw.calls { call.result is some(raw) and result.burn <= raw.burn }
+  }
+
+  first = read_raw(files[0], out)
+  var least_burn = first.burn, sum = take first.sensor
   for file in files[1..] {
-    raw = read_raw(file, out)
+    RawFile { sensor: raw, burn } = read_raw(file, out)
     if raw.width != sum.width or raw.height != sum.height {
       sizes = "{raw.width} by {raw.height}, but {files[0].text()} is {sum.width} by {sum.height}"
       fail Refusal { message: "{file.text()} is {sizes}" }
     }
 
     sum.add(raw)
+    least_burn = min(least_burn, burn)
   }
 
-  sum
+  RawFile { sensor: sum, burn: least_burn }
 }
 
-fn write_raw(raw: Sensor, out: Path?) { io.save_or_print(out, add => add(bytes.encode(raw))) }
+fn write_raw(raw: RawFile, out: Path?) { io.save_or_print(out, add => add(bytes.encode(raw))) }
 
 fn write_photo(raw: Sensor, burn: Percent, out: Path?) {
   picture = photo.develop(raw, burn)

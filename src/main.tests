@@ -1,4 +1,5 @@
 // These tests run the real main on a simulated machine.
+import codec
 import server/scenarios {
   CommandResult, check_all_or_nothing, read_file, read_file_bytes, run_command, write_file,
 }
@@ -129,6 +130,16 @@ test "parts of an exposure develop as the strictest of their scenes is shot" wit
   })
 }
 
+test "a raw file of the first version is still read, and allows 0.5%" with scenarios {
+  hex = "835e4bff6e98fba203367728c0a1ed1b5274a6221c5e7333"
+    + "4c011b8f94d9671b0f54971f1b74d40bf21bb66a8f4b0102"
+  with_tool(() => {
+    write_file("old", codec.from_hex(hex) else panic("it's hex"))
+    expect output_of("develop old") == concat(["P6\n2 1\n255\n", [104, 61, 34, 91, 52, 32]])
+    expect bytes.try_decode<RawFile>(output_of("add old"))?.burn == 0.5
+  })
+}
+
 test "any number of raw files add up, in any order" with scenarios {
   with_tool(() => {
     first = output_of("expose scene.json --shutter 0.1", "a")
@@ -157,7 +168,10 @@ test "no command overwrites any of its inputs" with scenarios {
     ("add a b", "b"),
   )
   with_tool(() => {
-    for name in ["a", "b"] { write_file(name, bytes.encode(Sensor(1, 1))) }
+    for name in ["a", "b"] {
+      write_file(name, bytes.encode(RawFile { sensor: Sensor(1, 1), burn: 0 }))
+    }
+
     before = read_file_bytes(input)
     expect run_command("{command} -o {input}")
       == refused("{input} is an input, so it can't be the output too")
@@ -187,7 +201,7 @@ test "a sum that the sensor can't count is refused" with scenarios {
   var full = Sensor(1, 1)
   full.collect([sensor.Hit { pixel: 0, counts: sensor.Counts { red: 1 << 60 } }])
   with_tool(() => {
-    write_file("full", bytes.encode(full))
+    write_file("full", bytes.encode(RawFile { sensor: full, burn: 0 }))
     expect run_command("develop full -o out").exit_code == 0
     expect run_command("add full full")
       == refused("a pixel has more light than the sensor can count")

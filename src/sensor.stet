@@ -25,8 +25,7 @@ pub type Sensor {
 }
   claim @pixels.size == @width * @height
 
-// A file of raw counts is a saved sensor.
-pub Sensor is Bytes { is_saved = true }
+pub Sensor is Bytes
 
 // One of a sensor's counts.
 pub data Cell { pixel: Size, channel: Channel }
