@@ -57,3 +57,10 @@ test "an even picture stays as it is" {
   raw = Sensor.steady(3, 50, List.filled(150, Counts { green: 7, blue: 1 << 60 }), 1)
   expect with_halos(raw) == raw.pixels
 }
+
+test "a spark in the top left corner glows as one in the bottom right does" {
+  var raw = Sensor(200, 200)
+  raw.collect([0, 39_999].map(pixel => sensor.Hit { pixel, counts: Counts { red: 1_000_000_000 } }))
+  reds = with_halos(raw).map(counts => F64(counts.red))
+  expect reds[5].is_near(reds[39_999 - 5], 1.0)
+}
