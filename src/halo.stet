@@ -64,3 +64,25 @@ test "a spark in the top left corner glows as one in the bottom right does" {
   reds = with_halos(raw).map(counts => F64(counts.red))
   expect reds[5].is_near(reds[39_999 - 5], 1.0)
 }
+
+test "the glow of any picture keeps its total, and turns with it" (
+  across: u8,
+  down: u8,
+  lights: List<(u16, u32)>,
+) {
+  (width, height) = (1 + Int(across) % 8, 1 + Int(down))
+  var raw = Sensor(width, height), turned = Sensor(width, height)
+  for (place, brightness) in lights {
+    (pixel, counts) = (Int(place) % (width * height), Counts { red: brightness })
+    raw.collect([sensor.Hit { pixel, counts }])
+    turned.collect([sensor.Hit { pixel: width * height - 1 - pixel, counts }])
+  }
+
+  // Each pixel is rounded to a whole count.
+  light = with_halos(raw)
+  made = light.sum(counts => counts.red) - raw.pixels.sum(counts => counts.red)
+  expect made.abs() <= light.size
+  for pixel, counts in with_halos(turned).reversed() {
+    expect (counts.red - light[pixel].red).abs() <= 1
+  }
+}
