@@ -37,10 +37,29 @@ fn blurred(take light: List<Vec>, width: Int, height: Int, reach: F64) -> List<V
 
 // Mixes each item with the one that's `stride` before it, and then with the one as far after it.
 fn smear(edit light: [Vec], stride: Int, carry: F64) {
+  for at, beyond in mirrored(light, stride, carry) { light[at] = light[at].mix(beyond, carry) }
   for at in stride..light.size { light[at] = light[at].mix(light[at - stride], carry) }
   for at in reverse stride..light.size {
     light[at - stride] = light[at - stride].mix(light[at], carry)
   }
+}
+
+// Returns what a smear brings to the first items, if there's a mirror at each edge of the picture.
+// The way back needs none, since a mirror there would leave the last items as they are.
+fn mirrored(light: [Vec], stride: Int, carry: F64) -> List<Vec> {
+  lines = light.size / stride
+  var average = copy light[..stride], weight = 1.0, total = 1.0
+  for distance in 1..2 * lines {
+    weight *= carry
+    if weight < 1e-19 { break }  // The brightest pixel would add less than a count.
+    total += weight
+    line = min(distance, 2 * lines - 1 - distance)
+    for at in 0..stride {
+      average[at] = average[at].mix(light[line * stride + at], weight / total)
+    }
+  }
+
+  average
 }
 
 test "a point of light keeps its total, and glows evenly around itself" {
