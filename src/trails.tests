@@ -235,6 +235,12 @@ test "a disk lights each edge from outside, even if just one end of its step is 
   expect total_red(seen(Step { ..flash_at(space.zero), path }, [], tall)) > 0.0
 }
 
+test "a spark that flies from near the focus to the lens doesn't fill the memory" {
+  path = Segment { from: vec(0.0, 0.0, 3.0), to: vec(0.2, 0.0, 0.02) }
+  hits = hits_of(Step { ..flash_at(space.zero), path }, camera, Obstacles([]))
+  expect 0 < hits.size <= 41 * 41
+}
+
 test "a spark cools from yellow to dull red" {
   expect color(1.0).y > 0.5 * color(1.0).x and color(1.0).z < 0.2 * color(1.0).x
   expect color(0.1).y < 0.05 * color(0.1).x and 0.0 < color(0.1).x < 0.05 * color(1.0).x
