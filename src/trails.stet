@@ -34,6 +34,9 @@ pub fn hits_of(step: Step, lens: Lens, obstacles: Obstacles) -> List<Hit> {
     }
   }
 
+  // However fast and blurred the spark is, its hits take no more memory than a picture's worth.
+  claim if succeeds { result.size <= max(lens.width * lens.height, 200_000) }
+
   local = local_path(step, lens)
   if min(local.from.z, local.to.z) < nearest_depth { return [] }
   start = lens.project(local.from, Place.zero())
