@@ -23,6 +23,9 @@ data Streak { step: Step, lens: Lens, local: Segment, light: Vec, nearby: List<S
 data Ray { moment: F64, aperture: Place }
   where 0.0 <= moment <= 1.0 and aperture.length_squared() <= 1.000000001
 
+// A blurred spark on the sensor, at a fraction of its tick.
+data Disk { moment: F64, center: Place, blur: F64 }
+
 pub fn hits_of(step: Step, lens: Lens, obstacles: Obstacles) -> List<Hit> {
   // A pixel gets light only if a ray reaches it, and no nearby shape blocks that ray.
   claim if succeeds {
@@ -133,10 +136,12 @@ fn Streak.is_hidden(self, ray: Ray) -> Bool {
 }
 
 // Draws a nearly sharp spark, by rays that are spread over the aperture and over the tick.
-fn Streak.as_rays(self, count: Int) -> List<Hit> {
+fn Streak.as_rays(self, count: Size) -> List<Hit> {
   claim if succeeds {
     every hit in result { @lights(hit.pixel) }
   }
+
+  claim if succeeds { result.size <= 4 * count }
 
   light = @light / F64(count)
   var hits = List<Hit>(), moment = F64(@step.seed >> 32) / 4_294_967_296.0
@@ -150,33 +155,68 @@ fn Streak.as_rays(self, count: Int) -> List<Hit> {
   hits
 }
 
-// Draws a blurred spark as a row of disks, with one ray for each of their pixels.
+// Draws a blurred spark as a line of disks. Thousands may overlap, so they're added up a row at a
+// time, and each pixel gets one hit.
 fn Streak.as_disks(self, count: Int) -> List<Hit> {
   claim if succeeds {
     every hit in result { @lights(hit.pixel) }
   }
 
-  var hits = List<Hit>()
-  for disk in 0..count {
-    moment = (F64(disk) + 0.5) / F64(count)
-    center = @lens.project(@local.at(moment), Place.zero())
-    blur = @lens.blur(@local.at(moment).z)
-    radius = blur.abs()
-    light = @light / (F64(count) * pi * (radius * radius + 1.0 / 12.0))  // The rim adds the 1/12.
-    (top, bottom) = covered(center.y, radius, @lens.height)
-    (left, right) = covered(center.x, radius, @lens.width)
-    for y in top..bottom {
-      for x in left..right {
-        offset = offset_of(x, y, center)
-        cover = min(radius + 0.5 - offset.length(), 1.0)
-        if cover <= 0.0 or @is_hidden(Ray { moment, aperture: aimed(offset, blur) }) { continue }
+  claim if succeeds { result.size <= @lens.width * @lens.height }
 
-        hits.push(Hit { pixel: y * @lens.width + x, counts: Counts.rounded(light * cover) })
-      }
+  disks = List.filled_by(count, index => @disk_at((F64(index) + 0.5) / F64(count)))
+  var low = disks[0].low(), high = disks[0].high()
+  for disk in disks {
+    low = low.min(disk.low())
+    high = high.max(disk.high())
+  }
+
+  (top, bottom) = covered(low.y, high.y, @lens.height)
+  (left, right) = covered(low.x, high.x, @lens.width)
+  light = @light / F64(count)
+  var hits = List<Hit>(), shares = List.filled(right - left, 0.0)
+  for y in top..bottom {
+    invariant hits.size <= y * @lens.width
+
+    shares.fill(0.0)
+    for disk in disks { @add_row(disk, y, left, edit shares) }
+    for at, share in shares {
+      if share == 0.0 { continue }
+      hits.push(Hit { pixel: y * @lens.width + left + at, counts: Counts.rounded(light * share) })
     }
   }
 
   hits
+}
+
+fn Streak.disk_at(self, moment: F64) -> Disk {
+  point = @local.at(moment)
+  Disk { moment, center: @lens.project(point, Place.zero()), blur: @lens.blur(point.z) }
+}
+
+fn Disk.low(self) -> Place { @center - vec2(@blur, @blur).abs() }
+fn Disk.high(self) -> Place { @center + vec2(@blur, @blur).abs() }
+
+// Adds the share of a disk's light that each pixel of a row gets, by one ray for each. The shares
+// start at column `left`.
+fn Streak.add_row(self, disk: Disk, y: Int, left: Int, edit shares: [F64]) {
+  proved require identical(disk, @disk_at(disk.moment)), 0 <= y < @lens.height
+
+  claim every at, share in shares {
+    identical(share, (old shares)[at]) or @lights(y * @lens.width + left + at)
+  }
+
+  if not (disk.low().y - 1.0 < F64(y) < disk.high().y) { return }
+  Disk { moment, center, blur } = disk
+  whole = 1.0 / (pi * (blur * blur + 1.0 / 12.0))  // The rim adds the 1/12.
+  (first, end) = covered(disk.low().x, disk.high().x, @lens.width)
+  for x in first..end {
+    offset = offset_of(x, y, center)
+    cover = min(blur.abs() + 0.5 - offset.length(), 1.0)
+    if cover > 0.0 and not @is_hidden(Ray { moment, aperture: aimed(offset, blur) }) {
+      shares[x - left] += whole * cover
+    }
+  }
 }
 
 // Returns how far a pixel's center is to the right of a disk's, and above it.
@@ -189,21 +229,25 @@ fn aimed(offset: Place, blur: F64) -> Place {
   offset / max(offset.length(), blur.abs()).copysign(blur)
 }
 
-// Returns the range of rows or columns that a disk reaches, and that are in the picture.
-fn covered(center: F64, radius: F64, size: Int) -> (Int, Int) {
-  ((center - radius).to_int_clamped(0, size), (center + radius + 1.0).to_int_clamped(0, size))
+// Returns the range of rows or columns that reach from `low` to `high`, and are in the picture.
+fn covered(low: F64, high: F64, size: Int) -> (Int, Int) {
+  (low.to_int_clamped(0, size), (high + 1.0).to_int_clamped(0, size))
 }
 
 // Shares a ray's light among the four pixels whose centers are around it.
 fn spread(light: Vec, place: Place, lens: Lens, edit hits: List<Hit>) {
-  claim hits.size >= old hits.size and hits[..old hits.size] == old hits
+  claim old hits.size <= hits.size <= old hits.size + 4 and hits[..old hits.size] == old hits
   claim every hit in hits[old hits.size..] { is_beside(hit.pixel, place, lens) }
 
   corner = (place - vec2(0.5, 0.5)).map(F64.floor)
   left = corner.x.to_int(-1, lens.width - 1) else return
   top = corner.y.to_int(-1, lens.height - 1) else return
   for y in max(top, 0)..min(top + 2, lens.height) {
+    invariant hits.size <= old hits.size + 2 * (y - top)
+
     for x in max(left, 0)..min(left + 2, lens.width) {
+      invariant hits.size <= old hits.size + 2 * (y - top) + (x - left)
+
       share = (1.0 - (place.x - 0.5 - F64(x)).abs()) * (1.0 - (place.y - 0.5 - F64(y)).abs())
       hits.push(Hit { pixel: y * lens.width + x, counts: Counts.rounded(light * share) })
     }
