@@ -186,6 +186,12 @@ test "the aperture doesn't change how much light a moving spark gives" (seed: u3
   expect (total_red(seen(step, [], lens)) * middle.length_squared() / 1e10).is_near(1.0, error)
 }
 
+test "a faint spark doesn't vanish when it's spread over a disk" {
+  // It gives 100 counts to more than 300 pixels.
+  raw = seen(Step { ..flash_at(vec(0.0, 0.0, 2.0)), power: 4e-8, glint: 1.0 })
+  expect total_red(raw).is_near(100.0, 25.0)
+}
+
 test "a smaller picture is a crop of a larger one, even at its edges" (seed: u32) {
   var rng = random.new(seed)
   from = vec(rng.normal() * 0.04, rng.normal() * 0.03, 1.0) * (2.5 + 3.0 * rng.float())
