@@ -192,6 +192,27 @@ test "a faint spark doesn't vanish when it's spread over a disk" {
   expect total_red(raw).is_near(100.0, 25.0)
 }
 
+test "however faint or blurred a spark is, it keeps its light and color over time" (seed: u32) {
+  var rng = random.new(seed), counted = space.zero
+  (middle, half) = (vec(0.0, 0.0, 2.0), vec(0.03, 0.0, 0.0) * rng.float())
+  path = Segment { from: middle - half, to: middle + half }
+  lens = Lens { ..camera, radius: any_scale(edit rng, 0.005, 0.2) }
+  red = any_scale(edit rng, 1.0, 3000.0)
+  for tick in 0..200 {
+    step = Step { tick, path, heat: 1.0, power: red * 4e-10, glint: 1.0, seed: rng.next() }
+    for hit in hits_of(step, lens, Obstacles([])) {
+      counted += vec(F64(hit.counts.red), F64(hit.counts.green), F64(hit.counts.blue))
+    }
+  }
+
+  // A disk's area may be off by 1.6%. Chance adds about the square root of the count, or at most
+  // twice that, where a ray's four pixels round together.
+  expected = color(1.0) * red * 200.0
+  error = (counted - expected).abs()
+  allowed = expected * 0.016 + expected.map(F64.sqrt) * 10.0
+  expect error.x <= allowed.x and error.y <= allowed.y and error.z <= allowed.z
+}
+
 test "a smaller picture is a crop of a larger one, even at its edges" (seed: u32) {
   var rng = random.new(seed)
   from = vec(rng.normal() * 0.04, rng.normal() * 0.03, 1.0) * (2.5 + 3.0 * rng.float())
