@@ -17,7 +17,8 @@
 - Time starts at 0 with no sparks in the air. To photograph a fire that's already burning, open the shutter later.
 - The exposure is never so bright that the average pixel passes a thirtieth of white, or the typical highlight passes twice white.
 - Developing adds a soft glow around bright places, which can spill over a silhouette's edge. The raw counts have none, and there a ray's light reaches only the pixels next to where it lands.
-- The aperture changes the blur and not the amount of light, apart from rounding: a small disk may be off by under 2%, and light that comes to less than half a count in a pixel is lost, so a faint, distant and very blurred spark can vanish.
+- The aperture changes the blur and not the amount of light, apart from rounding: a small disk may be off by under 2%.
+- A fraction of a count is counted by chance, in the same way on every run, so a faint, distant and very blurred spark keeps its light and color, and looks grainy.
 - Sparks don't light the solids. Only lamps and the sky do, and they're always on. Solids cast no shadows in the haze, and don't deflect the wind.
 - A spark that starts inside a solid is never seen, and nor is one that's less than a centimeter in front of the lens.
 - A spark may split in the air or on a hard impact, and its pieces may split once more.

@@ -6,7 +6,7 @@ import vectors { vec2 }
 import ./lens { Place, Spiral }
 import ./scene { World }
 import ./sensor { Counts, counts_per_tick }
-import ./space { Vec, vec }
+import ./space { Vec }
 
 // Every pixel gets a few rays, and one that differs from a neighbor gets many more.
 const few_rays = 4
@@ -29,8 +29,7 @@ pub fn counts_each_tick(world: World) -> List<Counts> {
 
     // Dithering keeps a dim sky from rounding into bands.
     var rng = random.new(pixel)
-    dither = vec(1.0, 1.0, 1.0) * (rng.float() - 0.5)
-    Counts.rounded(light * counts_per_tick / world.lens.focal_pixels.powi(2) + dither)
+    Counts.rounded(light * counts_per_tick / world.lens.focal_pixels.powi(2), rng.float())
   })
 }
 

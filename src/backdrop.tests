@@ -1,3 +1,5 @@
+import ./space { vec }
+
 // A wall 2 meters away hides the right half of an even sky. Returns one row's share of that sky.
 fn sky_beside_wall(focus: F64) -> List<F64> {
   camera = `"at": [0, 0, 0], "look_at": [0, 0, 1], "width": 20, "height": 2, "view": 2`

@@ -1,5 +1,6 @@
 // Scatters a little of each pixel's light around it, as film does, so that bright places glow. It's
 // part of developing, and never touches the raw counts.
+import random
 import ./sensor { Count, Counts, Sensor }
 import ./space { Vec, vec }
 
@@ -18,11 +19,14 @@ pub fn with_halos(raw: Sensor) -> List<Counts> {
     for pixel in 0..light.size { light[pixel] += (soft[pixel] - sharp[pixel]) * halo.share }
   }
 
-  light.map(mix => Counts { red: nearest(mix.x), green: nearest(mix.y), blue: nearest(mix.z) })
+  // Dithering keeps a faint glow from ending in a hard ring.
+  var rng = random.new(0)
+  for edit mix in light { mix += vec(1.0, 1.0, 1.0) * rng.float() }
+  light.map(mix => Counts { red: whole(mix.x), green: whole(mix.y), blue: whole(mix.z) })
 }
 
 // A mix of counts can be outside their range only by a rounding error.
-fn nearest(mix: F64) -> Count { mix.round().to_int_clamped(0, 1 << 60) }
+fn whole(mix: F64) -> Count { mix.to_int_clamped(0, 1 << 60) }
 
 // One round makes a diamond, and two make nearly a circle.
 fn blurred(take light: List<Vec>, width: Int, height: Int, reach: F64) -> List<Vec> {
@@ -70,6 +74,12 @@ test "a point of light keeps its total, and glows evenly around itself" {
   expect reds.sum().is_near(1e9, 1e4) and reds[middle] > 0.8e9
   expect reds[middle + 3] > reds[middle + 6] > 0.0
   expect reds[middle + each(-3, 3 * 81, -3 * 81)].is_near(reds[middle + 3], 1.0)
+}
+
+test "a glow of less than half a count isn't rounded away" {
+  stripes = List.filled_by(4000, pixel => Counts { red: pixel % 2 * 4 })
+  reds = with_halos(Sensor.steady(20, 200, stripes, 1)).map(counts => counts.red)
+  expect reds.count(red => red == 1) > 400 and 7800 < reds.sum() < 8200
 }
 
 test "an even picture stays as it is" {

@@ -47,12 +47,14 @@ pub fn Counts.of(self, channel: Channel) -> Count {
   }
 }
 
-// Rounds an amount of red, green and blue light to whole counts.
-pub fn Counts.rounded(light: Vec) -> Counts {
-  Counts { red: to_count(light.x), green: to_count(light.y), blue: to_count(light.z) }
+// Rounds an amount of red, green and blue light to whole counts. `dither` is a random number from 0
+// up to 1, so that a tenth of a count is counted one time in ten, and faint light isn't lost.
+pub fn Counts.rounded(light: Vec, dither: F64) -> Counts {
+  raised = light.map(amount => amount + dither)
+  Counts { red: to_count(raised.x), green: to_count(raised.y), blue: to_count(raised.z) }
 }
 
-fn to_count(light: F64) -> Count { (light + 0.5).to_int(0, 1 << 60) else fail Overflow {} }
+fn to_count(light: F64) -> Count { light.to_int(0, 1 << 60) else fail Overflow {} }
 
 fn Counts.plus(self, other: Counts) -> Counts {
   Counts {

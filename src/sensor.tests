@@ -36,7 +36,8 @@ test "a count that's too large is refused and not capped" {
   expect sum.add(lit([one])) fails Overflow {}
 }
 
-test "light is rounded to the nearest count, and refused if no count can hold it" {
-  expect Counts.rounded(space.vec(0.49, 0.51, 7.0)) == Counts { red: 0, green: 1, blue: 7 }
-  expect Counts.rounded(space.vec(0.0, 0.0, 2e18)) fails Overflow {}
+test "light is rounded up or down by its dither, and refused if no count can hold it" {
+  expect Counts.rounded(space.vec(0.49, 0.51, 7.0), 0.5) == Counts { red: 0, green: 1, blue: 7 }
+  expect Counts.rounded(space.vec(0.0, 0.1, 7.0), 0.99) == Counts { red: 0, green: 1, blue: 7 }
+  expect Counts.rounded(space.vec(0.0, 0.0, 2e18), 0.5) fails Overflow {}
 }

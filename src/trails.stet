@@ -1,5 +1,6 @@
 // Turns one step of a spark into light on the sensor, by sending rays from it to the lens.
 import math { pi, tau }
+import random
 import vectors { vec2 }
 import ./flight { Step }
 import ./lens { Lens, Place, Spiral }
@@ -76,11 +77,9 @@ spec fn reaches(ray: Ray, local: Segment, lens: Lens, pixel: Int) -> Bool {
 spec fn is_beside(pixel: Int, place: Place, lens: Lens) -> Bool {
   (place.x - 0.5).floor().to_int(-1, lens.width - 1) is some(left)
     and (place.y - 0.5).floor().to_int(-1, lens.height - 1) is some(top)
-    and any y in 0..lens.height {
-      any x in 0..lens.width {
-        pixel == y * lens.width + x and left <= x <= left + 1 and top <= y <= top + 1
-      }
-    }
+    and 0 <= pixel < lens.width * lens.height
+    and left <= pixel % lens.width <= left + 1
+    and top <= pixel / lens.width <= top + 1
 }
 
 // This doesn't call `shapes_near` or `is_hidden`, so that a slip in either breaks the proof.
@@ -145,11 +144,12 @@ fn Streak.as_rays(self, count: Size) -> List<Hit> {
 
   light = @light / F64(count)
   var hits = List<Hit>(), moment = F64(@step.seed >> 32) / 4_294_967_296.0
+  var rng = random.new(@step.seed)
   hits.reserve(4 * count)
   for aperture in Spiral(count, F64(@step.seed & 0xffff) / 65_536.0 * tau) {
     moment = (moment + silver_fraction).floor_mod(1.0)
     if @is_hidden(Ray { moment, aperture }) { continue }
-    spread(light, @lens.project(@local.at(moment), aperture), @lens, edit hits)
+    spread(light, rng.float(), @lens.project(@local.at(moment), aperture), @lens, edit hits)
   }
 
   hits
@@ -174,7 +174,7 @@ fn Streak.as_disks(self, count: Int) -> List<Hit> {
   (top, bottom) = covered(low.y, high.y, @lens.height)
   (left, right) = covered(low.x, high.x, @lens.width)
   light = @light / F64(count)
-  var hits = List<Hit>(), shares = List.filled(right - left, 0.0)
+  var hits = List<Hit>(), shares = List.filled(right - left, 0.0), rng = random.new(@step.seed)
   for y in top..bottom {
     invariant hits.size <= y * @lens.width
 
@@ -182,7 +182,8 @@ fn Streak.as_disks(self, count: Int) -> List<Hit> {
     for disk in disks { @add_row(disk, y, left, edit shares) }
     for at, share in shares {
       if share == 0.0 { continue }
-      hits.push(Hit { pixel: y * @lens.width + left + at, counts: Counts.rounded(light * share) })
+      counts = Counts.rounded(light * share, rng.float())
+      hits.push(Hit { pixel: y * @lens.width + left + at, counts })
     }
   }
 
@@ -235,7 +236,7 @@ fn covered(low: F64, high: F64, size: Int) -> (Int, Int) {
 }
 
 // Shares a ray's light among the four pixels whose centers are around it.
-fn spread(light: Vec, place: Place, lens: Lens, edit hits: List<Hit>) {
+fn spread(light: Vec, dither: F64, place: Place, lens: Lens, edit hits: List<Hit>) {
   claim old hits.size <= hits.size <= old hits.size + 4 and hits[..old hits.size] == old hits
   claim every hit in hits[old hits.size..] { is_beside(hit.pixel, place, lens) }
 
@@ -249,7 +250,7 @@ fn spread(light: Vec, place: Place, lens: Lens, edit hits: List<Hit>) {
       invariant hits.size <= old hits.size + 2 * (y - top) + (x - left)
 
       share = (1.0 - (place.x - 0.5 - F64(x)).abs()) * (1.0 - (place.y - 0.5 - F64(y)).abs())
-      hits.push(Hit { pixel: y * lens.width + x, counts: Counts.rounded(light * share) })
+      hits.push(Hit { pixel: y * lens.width + x, counts: Counts.rounded(light * share, dither) })
     }
   }
 }
