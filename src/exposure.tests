@@ -61,6 +61,17 @@ test "the sky adds the same counts in every tick" {
   expect between(world, 70, 70) == Sensor(24, 16)
 }
 
+// Returns a world with nothing but an even, blue sky.
+fn blue_sky(blue: F64, view: F64) -> World {
+  sky = lighting.Sky { horizon: [0.0, 0.0, blue], zenith: [0.0, 0.0, blue] }
+  Scene { camera: scene.Camera { ..forge_with(1).camera, view }, sky }.world()
+}
+
+test "a dim sky isn't speckled in a long exposure" {
+  // Each pixel should count 1190 in four seconds, which is 0.3 in each tick.
+  for counts in between(blue_sky(2.5e-5, 1.0), 0, 4000).pixels { expect 1180 < counts.blue < 1200 }
+}
+
 test "sparks add light only between their source's start and their own end" {
   var timed = forge_with(1)
   timed.sources[0] = sources.Source { ..timed.sources[0], start: 1, stop: 1.2, rate: 1000.0 }
