@@ -1,3 +1,5 @@
+import random
+import ./geometry { any_scale }
 import ./scene { Scene }
 import ./solids { Solid }
 import ./air
@@ -70,6 +72,21 @@ fn blue_sky(blue: F64, view: F64) -> World {
 test "a dim sky isn't speckled in a long exposure" {
   // Each pixel should count 1190 in four seconds, which is 0.3 in each tick.
   for counts in between(blue_sky(2.5e-5, 1.0), 0, 4000).pixels { expect 1180 < counts.blue < 1200 }
+}
+
+test "each pixel counts any sky's light, in any exposure, with little rounding" (seed: u32) {
+  var rng = random.new(seed)
+  blue = any_scale(edit rng, 1e-9, 1.0)
+  world = blue_sky(blue, any_scale(edit rng, 1.0, 160.0))
+  opens = rng.below(2) * rng.below(1000)
+  ticks = any_scale(edit rng, 1.0, 5000.0).to_int() else panic("it's finite")
+  expected = blue * 1e10 / world.lens.focal_pixels.powi(2) * F64(ticks)
+  errors = between(world, opens, opens + ticks).pixels.map(counts => F64(counts.blue) - expected)
+
+  // A pixel may be off by a count, and another for each second, but not all in one direction.
+  allowed = 1.01 + F64(ticks) / 1000.0
+  expect errors.all(error => error.abs() < allowed)
+  expect (errors.sum() / F64(errors.size)).abs() < allowed / 6.0
 }
 
 test "sparks add light only between their source's start and their own end" {
