@@ -6,7 +6,10 @@ import vectors { vec2 }
 import ./lens { Place, Spiral }
 import ./scene { World }
 import ./sensor { Counts, counts_per_tick }
+import ./shutter { ticks_per_second }
 import ./space { Vec }
+
+const counts_per_second = counts_per_tick * F64(ticks_per_second)
 
 // Every pixel gets a few rays, and one that differs from a neighbor gets many more.
 const few_rays = 4
@@ -16,8 +19,8 @@ const visible_contrast = 0.06
 // Adding this over and over spreads the rays evenly over a pixel.
 const stride = vec2(0.7548776662466927, 0.5698402909980532)
 
-// Returns what each pixel counts in every tick.
-pub fn counts_each_tick(world: World) -> List<Counts> {
+// Returns what each pixel counts in every second. A dim sky gives less than a count in a tick.
+pub fn counts_each_second(world: World) -> List<Counts> {
   width = world.lens.width
   draft = parallel.filled_by(width * world.lens.height, pixel => average(world, pixel, few_rays))
   parallel.filled_by(draft.size, pixel => {
@@ -29,7 +32,7 @@ pub fn counts_each_tick(world: World) -> List<Counts> {
 
     // Dithering keeps a dim sky from rounding into bands.
     var rng = random.new(pixel)
-    Counts.rounded(light * counts_per_tick / world.lens.focal_pixels.powi(2), rng.float())
+    Counts.rounded(light * counts_per_second / world.lens.focal_pixels.powi(2), rng.float())
   })
 }
 

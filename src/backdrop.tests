@@ -12,8 +12,8 @@ fn sky_beside_wall(focus: F64) -> List<F64> {
     }
     """
   world = scene.read(file).world()
-  open_sky = counts_per_tick / world.lens.focal_pixels.powi(2)
-  counts_each_tick(world)[..20].map(counts => F64(counts.red) / open_sky)
+  open_sky = counts_per_second / world.lens.focal_pixels.powi(2)
+  counts_each_second(world)[..20].map(counts => F64(counts.red) / open_sky)
 }
 
 const wall_shade = 0.06

@@ -25,16 +25,15 @@ pub fn expose(world: World, shutter: Shutter) -> Sensor {
     result.width == world.lens.width and result.height == world.lens.height
   }
 
-  claim if succeeds { backdrop.counts_each_tick(world) returns _ }
+  claim if succeeds { backdrop.counts_each_second(world) returns _ }
 
-  rates = backdrop.counts_each_tick(world)
-  var raw =
-    Sensor.steady(world.lens.width, world.lens.height, rates, shutter.closes - shutter.opens)
+  rates = backdrop.counts_each_second(world)
+  var raw = Sensor.steady(world.lens.width, world.lens.height, rates, shutter)
   parts = parallel.filled_by(workers, worker => expose_share(world, shutter, worker))
   for done, part in parts {
     invariant every cell: Cell {
       count_in(raw.pixels, cell)
-        == backdrop_rate(world, cell) * (shutter.closes - shutter.opens)
+        == backdrop_light(world, shutter.opens, shutter.closes, cell)
           + first_shares(world, shutter.opens, shutter.closes, done, cell)
     }
 
@@ -126,12 +125,16 @@ fn add_flight(edit raw: Sensor, world: World, shutter: Shutter, spark: Spark) {
 }
 
 spec fn all_light(world: World, opens: Int, closes: Int, cell: Cell) -> Int {
-  backdrop_rate(world, cell) * (closes - opens)
-    + range_list(0, end_of_time).sum(birth => birth_light(world, opens, closes, birth, cell))
+  backdrop_light(world, opens, closes, cell) + trails_light(world, opens, closes, cell)
 }
 
-spec fn backdrop_rate(world: World, cell: Cell) -> Int {
-  if backdrop.counts_each_tick(world) returns rates { count_in(rates, cell) } else { 0 }
+spec fn trails_light(world: World, opens: Int, closes: Int, cell: Cell) -> Int {
+  range_list(0, end_of_time).sum(birth => birth_light(world, opens, closes, birth, cell))
+}
+
+spec fn backdrop_light(world: World, opens: Int, closes: Int, cell: Cell) -> Int {
+  rate = if backdrop.counts_each_second(world) returns rates { count_in(rates, cell) } else { 0 }
+  sensor.counted_by(closes, rate, cell.pixel) - sensor.counted_by(opens, rate, cell.pixel)
 }
 
 spec fn birth_light(world: World, opens: Int, closes: Int, birth: Int, cell: Cell) -> Int {
@@ -174,5 +177,5 @@ pub proof fn exposures_add_up(world: World, first: Shutter, second: Shutter, cel
     count_in(early.pixels, cell) + count_in(late.pixels, cell) == count_in(long.pixels, cell)
   }
 
-  light_adds_up(world, first.opens, first.closes, second.closes, cell)
+  trails_add_up(world, first.opens, first.closes, second.closes, cell)
 }

@@ -55,11 +55,11 @@ test "two back-to-back exposures add up to one long one" (seed: Int, a: EarlyTic
   expect sum == between(world, a, a + b + c)
 }
 
-test "the sky adds the same counts in every tick" {
+test "the sky adds the same counts in every second" {
   world =
     Scene { ..forge_with(1), sources: [], sky: lighting.Sky { zenith: [0.0, 0.0, 1.0] } }.world()
-  rate = between(world, 5, 6).pixels[0].blue
-  expect rate > 0 and between(world, 70, 100).pixels[0].blue == 30 * rate
+  rate = between(world, 5, 1005).pixels[0].blue
+  expect rate > 0 and between(world, 70, 30_070).pixels[0].blue == 30 * rate
   expect between(world, 70, 70) == Sensor(24, 16)
 }
 

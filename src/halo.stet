@@ -2,6 +2,7 @@
 // part of developing, and never touches the raw counts.
 import random
 import ./sensor { Count, Counts, Sensor }
+import ./shutter { Shutter }
 import ./space { Vec, vec }
 
 // `reach` is a share of the picture's height, and `share` is a share of the light.
@@ -78,12 +79,12 @@ test "a point of light keeps its total, and glows evenly around itself" {
 
 test "a glow of less than half a count isn't rounded away" {
   stripes = List.filled_by(4000, pixel => Counts { red: pixel % 2 * 4 })
-  reds = with_halos(Sensor.steady(20, 200, stripes, 1)).map(counts => counts.red)
+  reds = with_halos(Sensor.steady(20, 200, stripes, Shutter(0, 1))).map(counts => counts.red)
   expect reds.count(red => red == 1) > 400 and 7800 < reds.sum() < 8200
 }
 
 test "an even picture stays as it is" {
-  raw = Sensor.steady(3, 50, List.filled(150, Counts { green: 7, blue: 1 << 60 }), 1)
+  raw = Sensor.steady(3, 50, List.filled(150, Counts { green: 7, blue: 1 << 60 }), Shutter(0, 1))
   expect with_halos(raw) == raw.pixels
 }
 

@@ -1,4 +1,5 @@
 import ./sensor { Counts, Hit }
+import ./shutter { Shutter }
 
 test "only a count that reaches white has the top level" {
   white = each(1, 1000, 1 << 60)
@@ -18,7 +19,8 @@ test "no more than the allowed share burns out" (lights: List<(u8, u32, u16)>, b
 }
 
 test "an even picture keeps its color, on film's curve and then sRGB's" {
-  raw = Sensor.steady(3, 2, List.filled(6, Counts { red: 1000, green: 300, blue: 3 }), 1)
+  rates = List.filled(6, Counts { red: 1000, green: 300, blue: 3 })
+  raw = Sensor.steady(3, 2, rates, Shutter(0, 1))
   pixels = List.filled(6, Pixel { red: 98, green: 55, blue: 1 })
   expect develop(raw, 0) == Photo { width: 3, height: 2, white: 30_000, pixels }
 }

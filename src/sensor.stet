@@ -1,5 +1,7 @@
 // The camera's sensor. It counts light in whole numbers, so sums are exact in any order.
 import bytes { Bytes }
+import random
+import ./shutter { Shutter, ticks_per_second }
 import ./space { Vec }
 
 // The red counts that a yellow spark of power 1 gives in one tick, from a meter away. It's large so
@@ -64,11 +66,26 @@ fn Counts.plus(self, other: Counts) -> Counts {
   }
 }
 
-fn Counts.times(self, n: Size) -> Counts {
-  Counts { red: product(@red, n), green: product(@green, n), blue: product(@blue, n) }
+// A pixel has this many thousandths of a count at time 0, so that they don't all count at once.
+fn head_start(pixel: Size) -> Int {
+  claim 0 <= result < ticks_per_second
+
+  var rng = random.stream(1, pixel)
+  rng.below(ticks_per_second)
 }
 
-fn product(count: Count, n: Size) -> Count { Count.of(i128(count) * n) else fail Overflow {} }
+// What a pixel has counted from time 0 until this tick, at a steady rate for each second.
+pub spec fn counted_by(tick: Int, rate: Int, pixel: Size) -> Int {
+  (rate * tick + head_start(pixel)) / ticks_per_second
+}
+
+// A fraction of a count carries over from one tick to the next, and so exposures add up exactly.
+fn counted_during(shutter: Shutter, rate: Count, pixel: Size) -> Count {
+  start = head_start(pixel)
+  before = (i128(rate) * shutter.opens + start) / ticks_per_second
+  after = (i128(rate) * shutter.closes + start) / ticks_per_second
+  Count.of(after - before) else fail Overflow {}
+}
 
 // Returns a sensor that has seen no light.
 pub fn Sensor.new(width: Side, height: Side) -> Sensor {
@@ -78,18 +95,36 @@ pub fn Sensor.new(width: Side, height: Side) -> Sensor {
   Sensor { width, height, pixels: List.filled(width * height, Counts {}) }
 }
 
-// Returns a sensor whose pixels have counted steadily at these rates for some ticks.
-pub fn Sensor.steady(width: Side, height: Side, rates: [Counts], ticks: Size) -> Sensor {
+// Returns a sensor whose pixels have counted at these rates a second while the shutter was open.
+pub fn Sensor.steady(width: Side, height: Side, rates: [Counts], shutter: Shutter) -> Sensor {
   require rates.size == width * height
 
   claim if succeeds { result.width == width and result.height == height }
   claim if succeeds {
     every cell: Cell {
-      count_in(result.pixels, cell) == count_in(rates, cell) * ticks
+      count_in(result.pixels, cell)
+        == counted_by(shutter.closes, count_in(rates, cell), cell.pixel)
+          - counted_by(shutter.opens, count_in(rates, cell), cell.pixel)
     }
   }
 
-  Sensor { width, height, pixels: rates.map(rate => rate.times(ticks)) }
+  // That's less than a count away from the rate times the shutter's time.
+  claim if succeeds {
+    every cell: Cell {
+      -1000
+        < count_in(result.pixels, cell) * 1000
+          - count_in(rates, cell) * (shutter.closes - shutter.opens)
+        < 1000
+    }
+  }
+
+  pixels = List.filled_by(rates.size, pixel => Counts {
+    red: counted_during(shutter, rates[pixel].red, pixel),
+    green: counted_during(shutter, rates[pixel].green, pixel),
+    blue: counted_during(shutter, rates[pixel].blue, pixel),
+  })
+
+  Sensor { width, height, pixels }
 }
 
 pub fn Sensor.collect(edit self, hits: [Hit]) {

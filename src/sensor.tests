@@ -30,7 +30,7 @@ test "a count that's too large is refused and not capped" {
   expect lit([full]).pixels[0].of(:green) == 1 << 60
   expect lit([full, one]) fails Overflow {}
 
-  expect Sensor.steady(1, 1, [full.counts], 1000) fails Overflow {}
+  expect Sensor.steady(1, 1, [full.counts], Shutter(0, 1000)) fails Overflow {}
 
   var sum = lit([full])
   expect sum.add(lit([one])) fails Overflow {}

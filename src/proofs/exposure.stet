@@ -56,11 +56,11 @@ proof fn birth_adds_up(world: World, opens: Int, middle: Int, closes: Int, birth
     == birth_light(world, opens, closes, birth, cell)
 }
 
-proof fn light_adds_up(world: World, opens: Int, middle: Int, closes: Int, cell: Cell) {
+proof fn trails_add_up(world: World, opens: Int, middle: Int, closes: Int, cell: Cell) {
   require opens <= middle <= closes
 
-  claim all_light(world, opens, middle, cell) + all_light(world, middle, closes, cell)
-    == all_light(world, opens, closes, cell)
+  claim trails_light(world, opens, middle, cell) + trails_light(world, middle, closes, cell)
+    == trails_light(world, opens, closes, cell)
 
   prove every birth in 0..end_of_time {
     birth_light(world, opens, middle, birth, cell) + birth_light(world, middle, closes, birth, cell)
