@@ -60,16 +60,15 @@ pub fn hits_of(step: Step, lens: Lens, obstacles: Obstacles) -> List<Hit> {
   streak.as_rays(samples(3.0 + 12.0 * reach * length + 0.3 * reach * reach * max(step.glint, 1.0)))
 }
 
-// A sharp spark's ray lands beside the pixel, and a blurred one's is aimed at it.
+// A sharp spark's ray lands beside the pixel, and a blurred one's is aimed at a pixel of its disk.
 spec fn reaches(ray: Ray, local: Segment, lens: Lens, pixel: Int) -> Bool {
   point = local.at(ray.moment)
   is_beside(pixel, lens.project(point, ray.aperture), lens) or any y in 0..lens.height {
     any x in 0..lens.width {
+      offset = offset_of(x, y, lens.project(point, Place.zero()))
       pixel == y * lens.width + x
-        and identical(
-          ray.aperture,
-          aimed(offset_of(x, y, lens.project(point, Place.zero())), lens.blur(point.z)),
-        )
+        and lens.blur(point.z).abs() + 0.5 - offset.length() > 0.0
+        and identical(ray.aperture, aimed(offset, lens.blur(point.z)))
     }
   }
 }
