@@ -82,10 +82,22 @@ fn run(command: Command, out: Path?) {
     }
   }
 
-  // A raw file passes on its scene's share, or the least of those that were added.
+  // What's exposed is the scene with the options, for just the time that the user asked for.
+  claim before exposure.expose(world, times) {
+    command is :shoot(_, dials, _) | :expose(_, dials)
+      and last read_scene returned setup
+      and identical(world, dials.applied_to(setup).world())
+      and times.opens == (dials.open else setup.camera.open).units
+      and times.closes - times.opens == (dials.shutter else setup.camera.shutter).units
+  }
+
+  // A raw file has the exposure's counts and its scene's share, or else it's the sum.
   claim before write_raw(written, _) {
     match command {
-      :expose(_, _) => last read_scene returned setup and written.burn == setup.camera.burn
+      :expose(_, _) => last read_scene returned setup
+        and written.burn == setup.camera.burn
+        and last exposure.expose returned counted
+        and identical(written.sensor, counted)
       :add(_) => last add_raws returned sum and identical(written, sum)
       :shoot(_, _, _) | :develop(_, _) => false
     }
