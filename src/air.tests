@@ -15,6 +15,13 @@ test "a column lifts and turns the air near its axis, and no air far from it" {
   expect air.velocity(far, 0.0).length() < 1e-6
 }
 
+test "a column twists clockwise from above, or the other way if its twist is negative" {
+  twist = each(1.0, -1.0)
+  air = Air(Wind {}, [Column { ..fire, twist }], 1)
+  expect air.velocity(vec(0.354, 0.0, 0.0), 0.0).z.is_near(-twist, 0.01)
+  expect air.velocity(vec(0.0, 0.0, 0.354), 0.0).x.is_near(twist, 0.01)
+}
+
 test "a column leans downwind" {
   air = Air(Wind { velocity: [1.0, 0.0, 0.0] }, [fire], 1)
   expect air.velocity(vec(0.5, 2.0, 0.0), 0.0).y > 2.0 * air.velocity(vec(-0.5, 2.0, 0.0), 0.0).y
@@ -50,6 +57,15 @@ test "larger eddies are the same ones, further apart and slower to change" (seed
   sizes = large.waves.map(wave => tau / wave.direction.length())
   expect sizes[0].is_near(6.0, 1e-9) and sizes[wave_count - 1].is_near(1.5, 1e-9)
   expect large.waves[0].push.length() > large.waves[wave_count - 1].push.length()
+}
+
+test "an eddy changes by about two radians while its swirl crosses it" {
+  winds = List.filled_by(200, seed => Air(Wind { swirl: 3.0, eddy_size: 5.0 }, [], seed))
+  for index in 0..wave_count {
+    waves = winds.map(air => air.waves[index])
+    squares = waves.sum(wave => (wave.frequency * tau / wave.direction.length() / 3.0).powi(2))
+    expect 1.6 < (squares / 200.0).sqrt() < 2.4
+  }
 }
 
 test "eddies are about as fast as the swirl, and air doesn't pile up in them" (seed: u32) {

@@ -12,6 +12,11 @@ test "the sky fades from its horizon to its zenith" {
   expect (dusk.seen(space.zero, space.up, Obstacles([])) - vec(0.0, 0.0, 1.0)).length() < 0.01
 }
 
+test "with no ground, the sky below the horizon mirrors the sky above" {
+  dusk = Sky { horizon: [1.0, 0.0, 0.0], zenith: [0.0, 0.0, 1.0] }
+  expect dusk.color(vec(0.8, -0.6, 0.0)) == dusk.color(vec(0.8, 0.6, 0.0))
+}
+
 test "a lamp lights the ground, except in a shadow" {
   lit = Lighting { sky: Sky {}, lamps: [lamp] }
   eye = vec(0.0, 0.5, 0.0)
@@ -28,9 +33,11 @@ test "a lamp that lies on the ground lights what's above it" {
 
 test "haze adds up the lamp's light along the line of sight, as far as the first solid" {
   hazy = Lighting { sky: Sky { haze: 0.5 }, lamps: [lamp] }
-  stepped = List.filled_by(1000, i => 0.005 / (1.0 + (3.0 - (F64(i) + 0.5) * 0.005).powi(2))).sum()
-  seen = hazy.seen(vec(1.0, 5.0, 0.0), down, Obstacles(ground()))
-  surface = hazy.surface(vec(1.0, clearance, 0.0), space.up, Obstacles(ground()))
+  x = each(1.0, 3.0)
+  stepped =
+    List.filled_by(1000, i => 0.005 / (x * x + (3.0 - (F64(i) + 0.5) * 0.005).powi(2))).sum()
+  seen = hazy.seen(vec(x, 5.0, 0.0), down, Obstacles(ground()))
+  surface = hazy.surface(vec(x, clearance, 0.0), space.up, Obstacles(ground()))
   expect (seen - surface).x.is_near(stepped * 8.0 * 0.5 / (4.0 * pi), 1e-5)
 }
 
