@@ -53,3 +53,7 @@ test "a frame can face straight up" {
   expect frame.to_local(up) == vec(0.0, 0.0, 1.0)
   expect frame.to_world(frame.to_local(vec(1.0, 2.0, 3.0))) == vec(1.0, 2.0, 3.0)
 }
+
+test "a frame that faces all but straight up isn't squashed" {
+  expect Frame.facing(vec(0.0, 1.0, 2e-162)).right.length().is_near(1.0, 1e-12)
+}
