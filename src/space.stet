@@ -57,3 +57,12 @@ test "a frame can face straight up" {
 test "a frame that faces all but straight up isn't squashed" {
   expect Frame.facing(vec(0.0, 1.0, 2e-162)).right.length().is_near(1.0, 1e-12)
 }
+
+test "a frame keeps lengths, however little it leans from the vertical" {
+  for power in 0..=330 {
+    lean = (0.1).powi(power)
+    for direction in [vec(lean, 1.0, 0.0), vec(-2.0 * lean, -1.0, 3.0 * lean)] {
+      expect Frame.facing(direction).to_local(vec(2.0, 3.0, 6.0)).length().is_near(7.0, 1e-12)
+    }
+  }
+}
