@@ -36,7 +36,9 @@ pub data Frame { right: Vec, up: Vec, forward: Vec }
 // Returns the frame that faces this way with its right axis level.
 pub fn Frame.facing(direction: Vec) -> Frame {
   forward = direction.normalize() else panic("a direction has a length")
-  right = up.cross(forward).normalize() else vec(1.0, 0.0, 0.0)
+  level = up.cross(forward)
+  is_vertical = level.length() < 1e-150  // A smaller length's square loses its digits.
+  right = if is_vertical { vec(1.0, 0.0, 0.0) } else { level.normalize_or_zero() }
   Frame { right, up: forward.cross(right), forward }
 }
 
