@@ -34,6 +34,18 @@ test "a scene gives the same photograph every time" with scenarios {
   })
 }
 
+const samples = embed "../scenes/"
+
+// The samples have every part of a scene, so the thorough tests damage each part.
+test "each sample scene can be shot" with scenarios {
+  (_, sample) = samples[each(0..samples.size)]
+  with_tool(() => {
+    write_file("sample.json", sample)
+    picture = output_of("shoot sample.json --width 2 --height 2 --open 0 --shutter 0.001")
+    expect picture.size == 11 + 12 and picture[11..].any(level => level > 0)
+  })
+}
+
 test "an option does what the scene's own setting does" with scenarios {
   (option, before, after) = each(
     ("--open 0.1", `"width"`, `"open": 0.1, "width"`),
