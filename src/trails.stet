@@ -178,7 +178,13 @@ fn Streak.as_disks(self, count: Int) -> List<Hit> {
     invariant hits.size <= y * @lens.width
 
     shares.fill(0.0)
-    for disk in disks { @add_row(disk, y, left, edit shares) }
+    for disk in disks {
+      // Only a clear ray gives a pixel a share.
+      invariant every at, share in shares { share == 0.0 or @lights(y * @lens.width + left + at) }
+
+      @add_row(disk, y, left, edit shares)
+    }
+
     for at, share in shares {
       if share == 0.0 { continue }
       counts = Counts.rounded(light * share, rng.float())
@@ -246,8 +252,6 @@ fn spread(light: Vec, dither: F64, place: Place, lens: Lens, edit hits: List<Hit
     invariant hits.size <= old hits.size + 2 * (y - top)
 
     for x in max(left, 0)..min(left + 2, lens.width) {
-      invariant hits.size <= old hits.size + 2 * (y - top) + (x - left)
-
       share = (1.0 - (place.x - 0.5 - F64(x)).abs()) * (1.0 - (place.y - 0.5 - F64(y)).abs())
       hits.push(Hit { pixel: y * lens.width + x, counts: Counts.rounded(light * share, dither) })
     }
