@@ -219,3 +219,48 @@ test "a sum that the sensor can't count is refused" with scenarios {
       == refused("a pixel has more light than the sensor can count")
   })
 }
+
+// It looks down at the floor, from 0.93 to 1.47 m along x.
+const over_the_floor = `"at": [1.2, 1, 0.003], "look_at": [1.2, 0, 0.003], "view": 30`
+const level_ground = `{"shape": "ground"}`
+
+// Returns a source of heavy sparks, which leave along x at 4 to 10 m/s.
+fn grinder(settings: Str) -> Text {
+  `{"toward": [1, 0, 0], "spread": 0, "speed": 10, "rate": 1000, "fall_speed": 1000, "split": 0, `
+    + "{settings}}"
+}
+
+type Shot = black | sparks
+
+// One pixel of this picture may burn, and any sparks burn it.
+fn expect_shot(shot: Shot, camera: Str, sources: Str, solids: Str) {
+  dials = `"width": 100, "height": 100, "aperture": 0, "shutter": 1, "burn": 0.01`
+  write_file(
+    "case.json",
+    "\{\"camera\": \{{camera}, {dials}}, \"sources\": [{sources}], \"solids\": [{solids}]}",
+  )
+  outcome = run_command("shoot case.json -o case.ppm")
+  expect outcome.exit_code == 0 and outcome.stdout == ""
+  expect outcome.stderr.contains(match shot {
+    :black => "white is 1 counts"
+    :sparks => "and 1 of 10000 pixels"
+  })
+}
+
+test "skimming sparks slide across the floor" with scenarios {
+  source = grinder(`"at": [0, 0.002, 0], "stop": 0.02`)
+  with_tool(() => expect_shot(:sparks, over_the_floor, source, level_ground))
+}
+
+test "sparks slide along a beam and fly on from its end" with scenarios {
+  camera = `"at": [1.5, 0.9, -1], "look_at": [1.5, 0.9, 0], "view": 40`
+  source = grinder(`"at": [0, 1.002, 0], "stop": 0.001, "bounce": 0`)
+  beam = `{"shape": "beam", "from": [-1, 0.9, 0], "to": [1, 0.9, 0], "width": 0.4, "depth": 0.2}`
+  with_tool(() => expect_shot(:sparks, camera, source, beam))
+}
+
+test "a thin wall stops sliding sparks" with scenarios {
+  source = grinder(`"at": [0, 0.002, 0], "stop": 0.02, "bounce": 0`)
+  wall = `{"shape": "beam", "from": [0.8, 5, -20], "to": [0.8, 5, 20], "width": 0.001, "depth": 10}`
+  with_tool(() => expect_shot(:black, over_the_floor, source, "{level_ground}, {wall}"))
+}
