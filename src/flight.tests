@@ -1,7 +1,8 @@
 import ./air { Wind }
 import ./geometry { any_heading, any_scale, holds, point_in }
+import ./shapes { Block, Cone, Shape }
 import ./solids { Bar, Fir, Solid }
-import ./space { vec }
+import ./space { Frame, Point, vec, vec_of }
 
 const ember = Spark {
   now: 100,
@@ -245,4 +246,279 @@ fn walls_at(side: F64) -> List<Solid> {
     :beam(Bar { from: [0.0, side, -2.0], to: [0.0, side, 2.0], width: 4.0, depth: 0.001 }),
     :beam(Bar { from: [-2.0, 0.0, side], to: [2.0, 0.0, side], width: 0.001, depth: 4.0 }),
   ]
+}
+
+// Returns a box whose top is a kilometer wide, and has its middle at this point.
+fn slab(at: Vec, frame: Frame) -> Shape {
+  :box(Block { center: at - frame.up * 5.0, frame, half_size: vec(500.0, 5.0, 500.0) })
+}
+
+// Returns an ember that's just over the ground, and moves along x.
+fn skimming(speed: F64) -> Spark {
+  Spark { ..ember, position: vec(0.0, 1e-6, 0.0), velocity: vec(speed, 0.0, 0.0) }
+}
+
+fn Step.velocity(self) -> Vec { (@path.to - @path.from) * 1000.0 }
+
+// Whether this step of an ember's is as hot as it would be if the ember had touched nothing.
+fn Step.has_usual_heat(self) -> Bool { @heat.is_near(F64(ember.dies - @tick) / 1000.0, 1e-9) }
+
+// Returns where a block on an endless slope is after each millisecond, until it has all but
+// stopped. This is the textbook's equation of motion, in steps of 10 microseconds.
+fn plain_slide(spark: Spark, normal: Vec, wind: Vec) -> List<Vec> {
+  var places = List<Vec>(), position = spark.position, velocity = spark.velocity
+  for _ in spark.now..spark.dies {
+    for _ in 0..100 {
+      if velocity.length() < 0.05 { return places }
+      pull = ((wind - velocity) / spark.fall_speed - space.up) * 9.81
+      load = -pull.dot(normal)
+      velocity += (pull + normal * load - velocity.normalize_or_zero() * 0.3 * load) * 1e-5
+      position += velocity * 1e-5
+    }
+
+    places.push(position)
+  }
+
+  places
+}
+
+test "a spark slides on any slope in any wind as a block does, and cools as usual" (
+  seed: u64,
+  bounce: Share,
+  at: Point,
+) {
+  var rng = random.new(seed)
+  frame = Frame.facing(any_heading(edit rng))
+  fall_speed = any_scale(edit rng, 0.1, 1000.0)
+  wind = frame.to_world(vec(rng.normal(), -rng.float(), rng.normal())) * 10.0 * F64(rng.below(2))
+  heading = frame.to_world(vec(rng.normal(), 0.0, rng.normal())).normalize_or_zero()
+  spark = Spark {
+    ..ember,
+    position: vec_of(at) + frame.up * 1e-6,
+    velocity: heading * any_scale(edit rng, 0.1, 400.0),
+    fall_speed,
+    bounce,
+    seed,
+  }
+
+  breeze = Air(Wind { velocity: [wind.x, wind.y, wind.z] }, [], 1)
+  steps = follow(spark, breeze, Obstacles([slab(vec_of(at), frame)]))
+  var change = 0.0
+  for i, place in plain_slide(spark, frame.up, wind) {
+    expect i < steps.size and steps[i].has_usual_heat()
+
+    // A spark's velocity changes up to a tick early.
+    change = max(change, (steps[i].velocity() - spark.velocity).length())
+    expect (steps[i].path.to - place).length() < 1e-4 + change * 0.002
+    expect 0.0 < (steps[i].path.to - vec_of(at)).dot(frame.up) < 2e-4
+  }
+}
+
+test "a spark that lands slides on once its bounces have died away" (seed: u64) {
+  bounce = each(0.0, 0.4, 0.8)
+  steps = follow(
+    Spark { ..skimming(8.0), position: vec(0.0, 0.002, 0.0), dies: 2100, bounce, seed },
+    still_air(),
+    ground(),
+  )
+  expect steps.size > 1000
+  expect (steps[500].velocity().x - steps[1000].velocity().x).is_near(1.5, 0.01)
+}
+
+test "a landing costs a twentieth of a spark's life, whether or not it bounces" {
+  falling = Spark { ..skimming(8.0), velocity: vec(8.0, -9.0, 0.0), bounce: each(0.0, 0.001, 0.9) }
+  expect follow(falling, still_air(), ground()).size == 1000 - 999 / 20
+}
+
+// Returns a groove along the x axis, whose sides slope at this angle.
+fn groove(tilt: F64) -> Obstacles {
+  Obstacles([-1.0, 1.0].map(side => {
+    slab(space.zero, Frame.facing(vec(0.0, tilt.sin(), side * tilt.cos())))
+  }))
+}
+
+test "a spark slides along a groove of any angle, with the friction of both sides" (seed: u64) {
+  var rng = random.new(seed)
+  tilt = (1.0 + 79.0 * rng.float()).to_radians()
+  steps = follow(Spark { ..skimming(20.0), fall_speed: 1e6, seed }, still_air(), groove(tilt))
+  expect steps.size == 1000
+  expect steps[999].path.to.x.is_near(20.0 - 0.3 * 9.81 / tilt.cos() / 2.0, 0.02)
+}
+
+test "a spark that's blown into a narrow groove stops rattling, and slides along it" (seed: u64) {
+  var rng = random.new(seed)
+  tilt = (60.0 + 20.0 * rng.float()).to_radians()
+  down = any_scale(edit rng, 1.0, 150.0)
+  wind = Air(Wind { velocity: [20.0 + 5.0 * down, -down, 0.0] }, [], 1)
+  ash = Spark {
+    ..skimming(20.0),
+    position: vec(0.0, 0.02, 0.0001),
+    fall_speed: 1.0,
+    bounce: 0.6 * rng.float(),
+    seed,
+  }
+
+  steps = follow(ash, wind, groove(tilt))
+  expect steps[steps.size - 1].velocity().x > 10.0
+}
+
+test "a spark slides over a round solid until it's too fast to stay on" (seed: u64, at: Point) {
+  var rng = random.new(seed)
+  (center, radius) = (vec_of(at), any_scale(edit rng, 0.05, 2.0))
+  axis = vec(0.0, 0.0, 1.0)
+  shape = each(
+    Shape.ball(shapes.Ball { center, radius }),
+    Shape.cone(Cone {
+      base: center - axis,
+      axis,
+      length: 2.0,
+      base_radius: radius,
+      tip_radius: radius,
+    }),
+  )
+
+  // At an angle a from the top, its squared speed grows by 2 g r (sin a - 0.3 cos a) + 0.6 v².
+  speed = (0.5 * 9.81 * radius).sqrt()
+  var angle = 0.0, squared = speed * speed
+  while squared < 9.81 * radius * angle.cos() {
+    squared += (2.0 * 9.81 * radius * (angle.sin() - 0.3 * angle.cos()) + 0.6 * squared) * 1e-4
+    angle += 1e-4
+  }
+
+  spark = Spark { ..skimming(speed), position: center + space.up * (radius + 1e-6), seed }
+  steps = follow(spark, still_air(), Obstacles([shape]))
+  expect steps.size == 1000
+  leaving = steps.first_where(step => step.path.to.x - center.x > radius * angle.sin())
+    else panic("it got that far")
+  expect (leaving.path.to - center).length().is_near(radius, 1e-4)
+  expect leaving.velocity().length().is_near(squared.sqrt(), 0.02)
+}
+
+test "a gale drives a spark around a ball, at no cost to its life" {
+  gale = Air(Wind { velocity: [0.0, -each(10.0, 30.0, 300.0), 0.0] }, [], 1)
+  ball = Shape.ball(shapes.Ball { center: space.zero, radius: 0.5 })
+  ash = Spark { ..ember, position: vec(0.3, 0.400001, 0.0), fall_speed: each(0.01, 0.1, 0.5) }
+  expect follow(ash, gale, Obstacles([ball])).size == 1000
+}
+
+test "the wind drives a spark along the crease under a ball, and out the far side" (seed: u64) {
+  var rng = random.new(seed)
+  center = vec(0.6, 0.55 * rng.float() - 0.1, 0.3 + 0.1 * rng.float())
+  parts =
+    Solid.ground(solids.Ground {}).shapes() + [Shape.ball(shapes.Ball { center, radius: 0.5 })]
+  wind = Air(Wind { velocity: [any_scale(edit rng, 3.0, 300.0), 0.0, 0.0] }, [], 1)
+  ash = Spark {
+    ..skimming(2.0),
+    bounce: each(0.0, 0.4),
+    fall_speed: any_scale(edit rng, 0.01, 1.0),
+    seed,
+  }
+
+  expect follow(ash, wind, Obstacles(parts)).any(step => step.path.to.x > 1.1)
+}
+
+test "a spark slides over the joint between two beams as if they were one" {
+  plank = Bar { from: [-1.0, -0.1, 0.0], to: [9.0, -0.1, 0.0], width: 0.2, depth: 0.2 }
+  joint: Point = [1.0, -0.1, 0.0]
+  halves = Solid.beam(Bar { ..plank, to: joint }).shapes()
+    + Solid.girder(Bar { ..plank, from: joint }).shapes()
+  steps = follow(skimming(5.0), still_air(), Obstacles(halves))
+  expect steps.size == 1000 and steps[999].path.to.x.is_near(3.5, 0.02)
+}
+
+test "a spark slides up a steep girder and back down, and turning isn't resting" (seed: u64) {
+  var rng = random.new(seed)
+  girder =
+    Solid.girder(Bar { from: [-8.0, -6.0, 0.0], to: [8.0, 6.0, 0.0], width: 0.2, depth: 0.4 })
+  spark = Spark {
+    ..ember,
+    position: vec(0.0, 0.250001, 0.0),
+    velocity: vec(0.8, 0.6, 0.0) * rng.float(),
+  }
+
+  steps = follow(spark, still_air(), Obstacles(girder.shapes()))
+  expect steps.size == 1000 and steps[999].path.to.x < -1.0
+}
+
+test "a spark that has come to rest soon goes out" {
+  frame = Frame.facing(vec(1.0, each(0.0, 0.25), 0.0))
+  spark = Spark { ..skimming(0.0), velocity: frame.forward, dies: 30_100 }
+  steps = follow(spark, still_air(), Obstacles([slab(space.zero, frame)]))
+  stop = steps.find_where(step => step.velocity().length() < 1e-3) else panic("it stops")
+  expect 180 < stop < 345 and 140 < steps.size - stop < 200
+}
+
+test "a sliding spark strikes a wall as a flying one does" (seed: u64, bounce: Share) {
+  wall = Solid.beam(Bar { from: [0.1, 0.0, -9.0], to: [0.1, 0.0, 9.0], width: 0.001, depth: 9.0 })
+  corner = Obstacles(wall.shapes() + Solid.ground(solids.Ground {}).shapes())
+  var spark = Spark { ..skimming(5.0), bounce }, rng = random.new(seed)
+  for _ in 0..20 {
+    expect advance(edit spark, still_air(), corner, edit rng) == 0.0
+  }
+
+  expect spark.dies == ember.dies
+
+  var flying = copy spark, same_rng = copy rng
+  _ = advance(edit flying, still_air(), Obstacles(wall.shapes()), edit same_rng)
+  expect (advance(edit spark, still_air(), corner, edit rng) else 0.0).is_near(4.94, 0.01)
+  expect spark.dies == flying.dies and spark.dies == ember.dies - 979 / 20
+  expect (spark.velocity - flying.velocity).length() < 0.02
+}
+
+test "sliding doesn't shatter a spark, however fast it goes" {
+  spark = Spark { ..skimming(each(3.0, 1000.0)), split: 0.25 }
+  expect splits_among_400(spark) == splits_among_400(Spark { ..spark, position: space.up })
+}
+
+fn expect_to_stay_out_of_corner(seed: u64) {
+  var rng = random.new(seed), parts = Solid.ground(solids.Ground {}).shapes()
+  for _ in 0..3 {
+    (at, frame) =
+      (vec(1.0, 0.3 * rng.float(), 0.3 * rng.normal()), Frame.facing(any_heading(edit rng)))
+    parts.push(match rng.below(3) {
+      0 => :ball(shapes.Ball { center: at, radius: 0.3 })
+      1 => :box(Block { center: at, frame, half_size: vec(0.6, 0.6, 0.0005) })
+      else => :cone(Cone {
+        base: at,
+        axis: frame.forward,
+        length: 0.8,
+        base_radius: 0.4,
+        tip_radius: 0.1,
+      })
+    })
+  }
+
+  wind = Air(Wind { velocity: [any_scale(edit rng, 3.0, 1000.0), -1.0, 0.0] }, [], 1)
+  spark = Spark {
+    ..skimming(any_scale(edit rng, 1.0, 1000.0)),
+    fall_speed: any_scale(edit rng, 0.01, 10.0),
+    bounce: F64(rng.below(3)) / 2.0,
+    seed,
+  }
+
+  steps = follow(spark, wind, Obstacles(parts))
+  for i, step in steps {
+    expect i == 0 or step.heat < steps[i - 1].heat
+    for quarter in 1..=4 {
+      expect not parts.any(shape => holds(shape, step.path.at(F64(quarter) / 4.0)))
+    }
+  }
+
+  expect steps[steps.size - 1].heat < 0.06  // It went out by cooling, and wasn't smothered.
+}
+
+test "a spark that's driven into any corner stays out of the solids, and cools" (seed: u64) {
+  expect_to_stay_out_of_corner(seed)
+}
+
+test "a spark that rests under an overhang isn't rounded into the ground" {
+  expect_to_stay_out_of_corner(10087261044267128890)
+}
+
+test "a spark isn't lost if a step ends within rounding of the ground" {
+  drop = -follow(Spark { ..ember, position: space.zero }, still_air(), open_space())[0].path.to.y
+  for hairs in -20..=20 {
+    position = vec(0.0, drop + F64(hairs) * 1e-11, 0.0)
+    expect follow(Spark { ..skimming(5.0), position, dies: 200 }, still_air(), ground()).size == 100
+  }
 }
