@@ -25,7 +25,9 @@ None.
 - A fraction of a count is counted by chance, in the same way on every run, so a faint, distant and very blurred spark keeps its light and color, and looks grainy.
 - Sparks don't light the solids. Only lamps and the sky do, and they're always on. Solids cast no shadows in the haze, and don't deflect the wind.
 - A spark that starts inside a solid is never seen, and nor is one that starts on its surface and is aimed exactly along it. A spark isn't seen in a millisecond in which it's ever less than a centimeter in front of the lens.
-- A spark may split in the air or on a hard impact, and its pieces may split once more.
+- A spark slides once it would bounce at less than about 6 cm/s, a hop of 0.2 mm, or at more than that where the wind presses it to the surface. Friction is 0.3 of the load on each surface, so a groove slows it more than a floor does.
+- Each impact costs a spark a twentieth of its remaining life, even if its `bounce` is 0, and so does each millisecond at rest. Sliding costs nothing.
+- A spark may split in midlife, whether it's flying or sliding, or on a hard impact, and its pieces may split once more.
 - Adding a source at the end of the list leaves the other sources' sparks as they were.
 - `add` takes any raw files of one size, so it can also make a double exposure of two scenes.
 - A raw file keeps its scene's `burn`, and a sum keeps the least of its parts'. `develop` uses that unless it's given `--burn`. A file of the first version has none, and gets 0.5%.

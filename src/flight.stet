@@ -5,6 +5,7 @@ part proofs/flight
 import math { tau }
 import random
 import ./air { Air }
+import ./friction
 import ./obstacles { Obstacles }
 import ./shapes { Contact, Segment }
 import ./shutter { tick_seconds }
@@ -21,10 +22,17 @@ pub data Step {
   seed: u64,
 }
 
+// How a spark meets a surface.
+type Touch =
+  | presses  // It's held against it, and slides on.
+  | lands    // It strikes it with no bounce to speak of, and slides on.
+  | bounces
+
 const gravity = 9.81
 const skin = 1e-4  // A spark stops this far short of a solid, so that rounding can't put it inside.
 const least_gap = 1e-8  // One that only grazes a solid stops sooner, this far from its surface.
-const grip = 0.3  // the friction between a spark and a solid
+const least_impact = 0.05  // Bounces have died away at this speed, about that of a fall of `skin`.
+const most_contacts = 16  // A spark that meets more surfaces than this in one tick is wedged.
 const hard_impact = 2.0  // A spark that strikes at this speed may shatter.
 const last_generation = 2  // Pieces of pieces don't split again.
 const burst_flash = 80.0  // A spark is this much brighter in the tick in which it splits.
@@ -140,23 +148,79 @@ fn advance(edit spark: Spark, air: Air, obstacles: Obstacles, edit rng: random.R
   claim result is none
     or stays_outside(Segment { from: old spark.position, to: spark.position }, obstacles)
 
+  // Only striking a solid or resting on one shortens its life, and it always cools at that life's
+  // pace.
+  claim if result == 0.0 and not spark.has_just_bounced and spark.velocity != space.zero {
+    spark.dies == old spark.dies
+  }
+
+  claim spark.heat == cooled(old spark.heat, old spark.dies - old spark.now)
+
   // Drag draws the spark toward the velocity that it would settle at, falling through this air.
+  earlier = spark.velocity
   settled =
     air.velocity(spark.position, F64(spark.now) * tick_seconds) - space.up * spark.fall_speed
   spark.velocity =
-    settled + (spark.velocity - settled) * (-gravity * tick_seconds / spark.fall_speed).exp()
+    settled + (earlier - settled) * (-gravity * tick_seconds / spark.fall_speed).exp()
   spark.heat = cooled(spark.heat, spark.dies - spark.now)
   spark.now += 1
+  travel(edit spark, earlier, obstacles, edit rng)
+}
 
-  path = Segment { from: spark.position, to: spark.position + spark.velocity * tick_seconds }
-  contact = obstacles.first_contact(path) else {
-    spark.position = path.to
-    return 0.0
+// Moves the spark at its new velocity, and returns what `advance` does. Each surface that it slides
+// on turns its path, which is then tried again from the start, so a step is always one clear line.
+fn travel(edit spark: Spark, earlier: Vec, obstacles: Obstacles, edit rng: random.Rng) -> F64? {
+  require spark.now <= spark.dies
+
+  unhindered = spark.velocity
+  is_rattling = replace(edit spark.has_just_bounced, false)
+  var path = Segment { from: spark.position, to: spark.position + unhindered * tick_seconds }
+  var normals = List<Vec>(), lift = space.zero, impact = 0.0
+  loop {
+    contact = obstacles.first_contact(path) else {
+      if not obstacles.holds(path.to) { break }
+
+      // Rounding hid a contact at the very end, and the next tick would smother the spark.
+      path.to = obstacles.free_point_beside(path.to) else path.from
+      continue
+    }
+
+    if contact.normal == space.zero { return none }
+    fraction = stopping_fraction(path, contact)
+    touch = touch_of(spark, earlier, unhindered - earlier, contact.normal)
+    is_wedged = normals.size == most_contacts
+    if is_wedged or touch is :bounces {
+      // A bounce cuts the step short. In a crevice, where there's one in every tick, a whole tick's
+      // push would keep the spark rattling on the spot.
+      if is_rattling { spark.velocity = earlier.mix(spark.velocity, fraction) }
+      if is_wedged { spark.velocity = space.zero }
+      spark.position = path.at(fraction)
+      spark.has_just_bounced = true
+      return rebound(edit spark, contact, edit rng)
+    }
+
+    if touch is :lands { impact = max(impact, -spark.velocity.dot(contact.normal)) }
+    normals.push(contact.normal)
+    spark.velocity = friction.slid(unhindered, normals)
+    lift += contact.normal * least_gap  // Without this, rounding could turn the path back in.
+    path.to = path.at(fraction) + spark.velocity * tick_seconds * (1.0 - fraction) + lift
   }
 
-  if contact.normal == space.zero { return none }
-  spark.position = path.at(stopping_fraction(path, contact))
-  rebound(edit spark, contact, edit rng)
+  spark.position = path.to
+
+  // A spark that only pauses, as it turns on a slope, isn't at rest.
+  is_at_rest = not normals.is_empty() and earlier == space.zero and spark.velocity == space.zero
+  if impact > 0.0 or is_at_rest { shorten_life(edit spark) }
+  impact
+}
+
+// `push` is what gravity and the air have added to the velocity in this tick. A speed counts only
+// if it's more than that, or else a gale would make every tick of a slide an impact.
+fn touch_of(spark: Spark, earlier: Vec, push: Vec, normal: Vec) -> Touch {
+  gentle = least_impact + push.dot(normal).abs()
+  arrival = -earlier.dot(normal)
+  if arrival <= gentle or spark.velocity.dot(normal) >= 0.0 { return :presses }
+  if arrival * spark.bounce <= gentle { :lands } else { :bounces }
 }
 
 fn stopping_fraction(path: Segment, contact: Contact) -> F64 {
@@ -176,18 +240,19 @@ fn cooled(heat: Share, ticks_left: Int) -> Share {
   heat * (1.0 - 1.0 / F64(ticks_left))
 }
 
-// Returns the speed of the impact. Surfaces are a little rough, and each touch costs the spark a
-// twentieth of its remaining life, so one that comes to rest soon goes out.
+// Returns the speed of the impact. Surfaces are a little rough.
 fn rebound(edit spark: Spark, contact: Contact, edit rng: random.Rng) -> F64 {
   impact = -spark.velocity.dot(contact.normal)
-  sliding = spark.velocity + contact.normal * impact
-  slide = sliding.normalize_or_zero() * max(sliding.length() - grip * impact, 0.0)
+  slide = friction.braked(spark.velocity + contact.normal * impact, impact)
   leaving = slide + scattered(contact.normal, edit rng) * impact * spark.bounce
   excess = leaving.length() / spark.velocity.length()
   spark.velocity = if excess > 1.0 { leaving / excess } else { leaving }
-  spark.dies -= (spark.dies - spark.now) / 20
+  shorten_life(edit spark)
   impact
 }
+
+// Each impact costs a spark a twentieth of its remaining life, and so does each tick at rest.
+fn shorten_life(edit spark: Spark) { spark.dies -= (spark.dies - spark.now) / 20 }
 
 fn scattered(normal: Vec, edit rng: random.Rng) -> Vec {
   (normal + space.random_direction(edit rng) * 0.4).normalize_or_zero()

@@ -16,6 +16,11 @@ data Bounds { low: Vec, high: Vec }
 // Bounds are widened by this much, so that rounding can't hide a shape that a line just touches.
 const slack = 1e-6
 
+// A point that's less than this deep in a solid is on its surface. The thinnest plate that a scene
+// can have is 12 times as thick.
+const surface_depth = 1e-5
+const ways_out = space.even_directions(128)
+
 pub fn Obstacles.new(take shapes: List<Shape>) -> Obstacles {
   // No shape is lost, and none is made up.
   claim every shape: Shape { result.has(shape) == is_among(shape, old shapes) }
@@ -51,6 +56,18 @@ pub fn Obstacles.first_contact(self, segment: Segment) -> Contact? {
   }
 
   first
+}
+
+// Whether the point is inside a shape, or exactly on one.
+pub fn Obstacles.holds(self, point: Vec) -> Bool {
+  @first_contact(Segment { from: point, to: point }) is not none
+}
+
+// Returns a point just beside this one that no shape holds, or none if this one is buried. It tries
+// every direction, since in a corner or at a joint the way out of one shape may lead into another.
+pub fn Obstacles.free_point_beside(self, point: Vec) -> Vec? {
+  way = try ways_out.first_where(each => not @holds(point + each * surface_depth))
+  point + way * surface_depth
 }
 
 // Returns every shape that comes within `margin` of the segment, and perhaps some others.

@@ -53,6 +53,7 @@ pub data Spark {
   split: F64,
   flicker: F64,
   generation: Int = 0,  // how many splits it has come through
+  has_just_bounced: Bool = false,
   seed: u64,
 }
 

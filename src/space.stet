@@ -30,6 +30,17 @@ pub fn random_in_cone(edit rng: random.Rng, angle: F64) -> Vec {
 
 pub fn random_direction(edit rng: random.Rng) -> Vec { random_in_cone(edit rng, tau / 2.0) }
 
+// Returns unit vectors that cover the sphere evenly, in a spiral from the top down.
+pub fn even_directions(count: Size) -> List<Vec> {
+  golden_angle = 2.399963229728653
+  List.filled_by(count, index => {
+    y = 1.0 - (2.0 * F64(index) + 1.0) / F64(count)
+    turn = F64(index + 1) * golden_angle
+    reach = (1.0 - y * y).sqrt()
+    vec(reach * turn.cos(), y, reach * turn.sin())
+  })
+}
+
 // Three unit vectors at right angles.
 pub data Frame { right: Vec, up: Vec, forward: Vec }
 
