@@ -264,3 +264,13 @@ test "a thin wall stops sliding sparks" with scenarios {
   wall = `{"shape": "beam", "from": [0.8, 5, -20], "to": [0.8, 5, 20], "width": 0.001, "depth": 10}`
   with_tool(() => expect_shot(:black, over_the_floor, source, "{level_ground}, {wall}"))
 }
+
+test "sparks slide away from a source that lies on the ground and points along it" with scenarios {
+  source = grinder(`"at": [0, 0, 0], "stop": 0.02`)
+  with_tool(() => expect_shot(:sparks, over_the_floor, source, level_ground))
+}
+
+test "a source that's a millimeter under the ground is never seen" with scenarios {
+  source = grinder(`"at": [0, -0.001, 0], "stop": 0.02`)
+  with_tool(() => expect_shot(:black, over_the_floor, source, level_ground))
+}
