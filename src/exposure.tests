@@ -1,7 +1,9 @@
 import random
 import ./geometry { any_scale }
+import ./obstacles { Obstacles }
 import ./scene { Scene }
 import ./solids { Solid }
+import ./space { Point }
 import ./air
 import ./lighting
 
@@ -152,4 +154,36 @@ test "any scene is exposed in parts as it is whole, or else is too bright" (
   var sum = between(world, 0, 4)
   sum.add(between(world, 4, 10))
   expect sum == whole
+}
+
+test "the surface that sparks slide on hides none of their light" (seed: u32) {
+  var rng = random.new(seed), setup = forge_with(seed)
+  slope = rng.float() * F64(rng.below(2))
+  top = (1.0 + slope * slope).sqrt()
+  (from, to): (Point, Point) = ([-9.0, -9.0 * slope - top, 0.0], [9.0, 9.0 * slope - top, 0.0])
+  setup.solids = [
+    each(
+      Solid.beam(solids.Bar { from, to, width: 9.0, depth: 2.0 }),
+      Solid.pole(solids.Pole { from, to, radius: 1.0 }),
+    ),
+  ]
+  setup.sources = [
+    sources.Source {
+      at: [0.0, 0.0, 0.0],
+      toward: [1.0, slope, 0.0],
+      spread: 0.0,
+      rate: 1000.0,
+      stop: 0.001,
+      life: 0.1,
+      split: 0.0,
+    },
+  ]
+  world = setup.world()
+  var unhidden = Sensor(24, 16)
+  spark = sources.born_at(world.sources, seed, 0)[0]
+  for step in flight.follow(spark, world.air, world.obstacles) {
+    unhidden.collect(trails.hits_of(step, world.lens, Obstacles([])))
+  }
+
+  expect unhidden != Sensor(24, 16) and between(world, 0, 100) == unhidden
 }

@@ -331,16 +331,17 @@ test "a landing costs a twentieth of a spark's life, whether or not it bounces" 
 }
 
 // Returns a groove along the x axis, whose sides slope at this angle.
-fn groove(tilt: F64) -> Obstacles {
-  Obstacles([-1.0, 1.0].map(side => {
+fn groove(tilt: F64) -> List<Shape> {
+  [-1.0, 1.0].map(side => {
     slab(space.zero, Frame.facing(vec(0.0, tilt.sin(), side * tilt.cos())))
-  }))
+  })
 }
 
 test "a spark slides along a groove of any angle, with the friction of both sides" (seed: u64) {
   var rng = random.new(seed)
   tilt = (1.0 + 79.0 * rng.float()).to_radians()
-  steps = follow(Spark { ..skimming(20.0), fall_speed: 1e6, seed }, still_air(), groove(tilt))
+  steps =
+    follow(Spark { ..skimming(20.0), fall_speed: 1e6, seed }, still_air(), Obstacles(groove(tilt)))
   expect steps.size == 1000
   expect steps[999].path.to.x.is_near(20.0 - 0.3 * 9.81 / tilt.cos() / 2.0, 0.02)
 }
@@ -358,7 +359,7 @@ test "a spark that's blown into a narrow groove stops rattling, and slides along
     seed,
   }
 
-  steps = follow(ash, wind, groove(tilt))
+  steps = follow(ash, wind, Obstacles(groove(tilt)))
   expect steps[steps.size - 1].velocity().x > 10.0
 }
 
@@ -521,4 +522,63 @@ test "a spark isn't lost if a step ends within rounding of the ground" {
     position = vec(0.0, drop + F64(hairs) * 1e-11, 0.0)
     expect follow(Spark { ..skimming(5.0), position, dies: 200 }, still_air(), ground()).size == 100
   }
+}
+
+// Returns a source's first spark. Its life is too short for a touch to shorten.
+fn first_spark(at: Vec, toward: Vec, speed: F64, seed: u32) -> Spark {
+  source = sources.Source {
+    at: [0.0, 0.0, 0.0],
+    toward: [toward.x, toward.y, toward.z],
+    spread: 0.0,
+    speed,
+    rate: 1000.0,
+    split: 0.0,
+  }
+
+  spark = sources.born_at([source], seed, 0)[0]
+  Spark { ..spark, position: at + spark.position, dies: 20 }
+}
+
+fn expect_a_whole_life(spark: Spark, parts: List<Shape>) {
+  steps = follow(spark, still_air(), Obstacles(parts))
+  expect steps.size == 20 and (steps[0].path.from - spark.position).length() < 1.1e-5
+  for step in steps { expect not Obstacles(parts).holds(step.path.to) }
+}
+
+test "a spark that starts on any surface, aimed along it, isn't lost" (solid: Solid, seed: u32) {
+  var rng = random.new(seed)
+  for shape in solid.shapes() {
+    target = if solid is :ground(floor) {
+      vec(0.0, floor.level - 1.0, 0.0)
+    } else {
+      point_in(shape, edit rng)
+    }
+
+    heading = if solid is :ground(_) { -space.up } else { any_heading(edit rng) }
+    line = Segment { from: target - heading * 1e5, to: target }
+    meeting = shape.contact(line) else panic("the line ends inside")
+    along = meeting.normal.cross(any_heading(edit rng)).normalize() else continue
+    speed = any_scale(edit rng, 0.01, 1000.0)
+    expect_a_whole_life(first_spark(line.at(meeting.fraction), along, speed, seed), [shape])
+  }
+}
+
+test "a spark that starts in a corner, a groove or a joint isn't lost" (seed: u32) {
+  var rng = random.new(seed)
+  tilt = (80.0 * rng.float()).to_radians()
+  plank = Bar { from: [0.0, -0.5, 0.0], to: [0.0, -0.5, 1.0], width: 9.0, depth: 1.0 }
+  parts = each(
+    Solid.beam(plank).shapes() + Solid.beam(Bar { ..plank, to: [0.0, -0.5, -1.0] }).shapes(),
+    Solid.beam(Bar { ..plank, depth: 4.0 }).shapes() + Solid.ground(solids.Ground {}).shapes(),
+    groove(tilt),
+  )
+  expect_a_whole_life(first_spark(space.zero, vec(1.0, 0.0, 0.0), 10.0, seed), parts)
+}
+
+test "a spark that starts any deeper than the surface is smothered" (seed: u32) {
+  var rng = random.new(seed)
+  frame = Frame.facing(any_heading(edit rng))
+  position = frame.up * -any_scale(edit rng, 1.01e-5, 1.0)
+  spark = Spark { ..ember, position, velocity: any_heading(edit rng) * 1000.0 }
+  expect follow(spark, still_air(), Obstacles([slab(space.zero, frame)])).is_empty()
 }
