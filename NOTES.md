@@ -24,7 +24,8 @@ None.
 - The glow only moves light, and is reflected at the picture's edges. The raw counts have none, and there a ray's light reaches only the pixels next to where it lands.
 - A fraction of a count is counted by chance, in the same way on every run, so a faint, distant and very blurred spark keeps its light and color, and looks grainy.
 - Sparks don't light the solids. Only lamps and the sky do, and they're always on. Solids cast no shadows in the haze, and don't deflect the wind.
-- A spark that starts inside a solid is never seen, and nor is one that starts on its surface and is aimed exactly along it. A spark isn't seen in a millisecond in which it's ever less than a centimeter in front of the lens.
+- A spark that starts inside a solid is never seen. One that's within about 0.01 mm of the surface is on it, and is moved that far to clear it.
+- A spark isn't seen in a millisecond in which it's ever less than a centimeter in front of the lens.
 - A spark slides once it would bounce at less than about 6 cm/s, a hop of 0.2 mm, or at more than that where the wind presses it to the surface. Friction is 0.3 of the load on each surface, so a groove slows it more than a floor does.
 - Each impact costs a spark a twentieth of its remaining life, even if its `bounce` is 0, and so does each millisecond at rest. Sliding costs nothing.
 - A spark may split in midlife, whether it's flying or sliding, or on a hard impact, and its pieces may split once more.

@@ -42,24 +42,34 @@ pub fn follow(spark: Spark, air: Air, obstacles: Obstacles) -> List<Step> {
   claim every step in result { spark.now <= step.tick < spark.dies }
 
   // A trail has no gaps, and never gets hotter, even where it bounces or splits.
-  claim is_one_trail(result, spark)
+  claim is_one_trail(result, lifted_clear(spark, obstacles))
   claim every step in result { step.heat <= spark.heat }
 
   // No step goes past the first contact that's found on its way.
   claim every step in result { stays_outside(step.path, obstacles) }
 
-  var steps = List<Step>(), waiting: List<Spark> = [spark]
+  start = lifted_clear(spark, obstacles)
+  var steps = List<Step>(), waiting: List<Spark> = [start]
   while waiting.pop() is some(next) {
     invariant every piece in waiting { spark.now <= piece.now and piece.dies <= spark.dies }
     invariant every piece in waiting {
       piece.heat <= spark.heat
-        and (identical(piece, spark) or any step in steps { ends_with(step, piece) })
+        and (identical(piece, start) or any step in steps { ends_with(step, piece) })
     }
 
     waiting.append(fly(next, air, obstacles, edit steps))
   }
 
   steps
+}
+
+// A solid's surface counts as part of it, so a spark that's born there has to start just off it.
+fn lifted_clear(spark: Spark, obstacles: Obstacles) -> Spark {
+  claim identical(result, Spark { ..spark, position: result.position })
+  claim obstacles.holds(spark.position) or identical(result, spark)
+
+  if not obstacles.holds(spark.position) { return spark }
+  Spark { ..spark, position: obstacles.free_point_beside(spark.position) else spark.position }
 }
 
 spec fn is_one_trail(steps: [Step], spark: Spark) -> Bool {
