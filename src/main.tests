@@ -274,3 +274,15 @@ test "a source that's a millimeter under the ground is never seen" with scenario
   source = grinder(`"at": [0, -0.001, 0], "stop": 0.02`)
   with_tool(() => expect_shot(:black, over_the_floor, source, level_ground))
 }
+
+const along_z = `"at": [0, 1, -4], "look_at": [0, 1, 0]`
+
+// Returns a source of still sparks, which each last a millisecond.
+fn pinpoint(settings: Str) -> Text {
+  `{"speed": 0, "rate": 1000, "life": 0.001, "split": 0, ` + "{settings}}"
+}
+
+test "a ninth source is seen, after eight that are behind the camera" with scenarios {
+  sources = `{"at": [0, 1, -9], "rate": 1}, `.repeat(8) + pinpoint(`"at": [0.11, 1.07, 0]`)
+  with_tool(() => expect_shot(:sparks, along_z, sources, ""))
+}

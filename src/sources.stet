@@ -65,16 +65,43 @@ pub fn born_at(sources: [Source], seed: Int, tick: Tick) -> List<Spark> {
     any source in sources { comes_from(spark, source) }
   }
 
-  var born = List<Spark>()
-  for index, source in sources {
-    if not source.is_running(tick) { continue }
-    var rng = random.stream(seed, (index + 1) * (shutter.end_of_time + 1) + tick)
-    count =
-      (source.rate * shutter.tick_seconds + rng.float()).to_int() else panic("rates are finite")
-    for _ in 0..count { born.push(source.emit(tick, edit rng)) }
+  // No source is left out, and nor is any of its sparks.
+  claim every index, source in sources {
+    every spark in source.sparks_at(seed, index, tick) {
+      any each in result { identical(each, spark) }
+    }
   }
 
+  var born = List<Spark>()
+  for index, source in sources { born.append(source.sparks_at(seed, index, tick)) }
+
   born
+}
+
+fn stream_of(seed: Int, index: Int, tick: Tick) -> random.Rng {
+  random.stream(seed, (index + 1) * (shutter.end_of_time + 1) + tick)
+}
+
+// `index` is the source's place in the scene's list.
+fn Source.sparks_at(self, seed: Int, index: Int, tick: Tick) -> List<Spark> {
+  claim every spark in result { spark.now == tick and comes_from(spark, self) }
+
+  // While it runs, a source gives a tick's worth of its rate, rounded up or down by chance.
+  claim if @start.units <= tick and (if @stop is some(stop) { tick < stop.units } else { true }) {
+    result.size == (@rate * 0.001 + first_draw(stream_of(seed, index, tick))).to_int()
+  }
+
+  if not @is_running(tick) { return [] }
+  var rng = stream_of(seed, index, tick)
+  count = (@rate * shutter.tick_seconds + rng.float()).to_int() else panic("rates are finite")
+  var born = List<Spark>()
+  for _ in 0..count { born.push(@emit(tick, edit rng)) }
+  born
+}
+
+spec fn first_draw(stream: random.Rng) -> F64 {
+  var rng = stream
+  rng.float()
 }
 
 spec fn comes_from(spark: Spark, source: Source) -> Bool {

@@ -92,6 +92,22 @@ test "another source has other sparks, and leaves the first one's alone" (seed: 
   expect both[..3] == born_at([torch], seed, tick) and both[..3] != both[3..]
 }
 
+test "each source of a long list gives its own sparks" {
+  row = List.filled_by(2000, index => Source { ..torch, at: [F64(index), 0.0, 0.0] })
+  expect born_at(row, 1, 0).map(spark => spark.position.x.round())
+    == List.filled_by(6000, index => F64(index / 3))
+}
+
+test "any source gives its rate of sparks, after any others" (
+  others: List<Source>,
+  drawn: Source,
+  tick: Tick,
+) {
+  source = Source { ..drawn, start: 0, stop: none }
+  added = born_at(others + [source], 1, tick).size - born_at(others, 1, tick).size
+  expect (F64(added) - source.rate / 1000.0).abs() < 1.0
+}
+
 test "a source that makes no sense is refused" {
   rest = each(`"toward": [0, 0, 0]`, `"start": 2, "stop": 1`, `"life": 0`, `"start": 0.0005`)
   expect json.decode_strict<Source>(`{"at": [0, 0, 0], ` + rest + `}`) fails json.Error { .. }
