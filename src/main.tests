@@ -286,3 +286,8 @@ test "a ninth source is seen, after eight that are behind the camera" with scena
   sources = `{"at": [0, 1, -9], "rate": 1}, `.repeat(8) + pinpoint(`"at": [0.11, 1.07, 0]`)
   with_tool(() => expect_shot(:sparks, along_z, sources, ""))
 }
+
+test "a dull spark is seen, and so is one that's a kilometer away" with scenarios {
+  source = pinpoint(each(`"at": [0.11, 1.07, 0], "heat": 0.05`, `"at": [27, 18, 1000]`))
+  with_tool(() => expect_shot(:sparks, along_z, source, ""))
+}

@@ -1,4 +1,6 @@
 // Turns one step of a spark into light on the sensor, by sending rays from it to the lens.
+part proofs/trails
+
 import math { pi, tau }
 import random
 import vectors { vec2 }
@@ -36,6 +38,18 @@ pub fn hits_of(step: Step, lens: Lens, obstacles: Obstacles) -> List<Hit> {
           and is_clear(ray, step, lens, obstacles)
       }
     }
+  }
+
+  // Whatever its heat or its distance, a spark in the frame is drawn, with all of its light.
+  claim if succeeds and is_in_frame(local_path(step, lens), lens) {
+    (last Streak.as_rays(drawn, count) returned hits
+        and count > 0
+        and drawn.is_all_of(step, lens, obstacles)
+        and identical(result, hits))
+      or (last Streak.as_disks(drawn, count) returned hits
+        and count > 0
+        and drawn.is_all_of(step, lens, obstacles)
+        and identical(result, hits))
   }
 
   // However fast and blurred the spark is, its hits take no more memory than a picture's worth.
@@ -140,6 +154,7 @@ fn Streak.as_rays(self, count: Size) -> List<Hit> {
   }
 
   claim if succeeds { result.size <= 4 * count }
+  claim if succeeds and count > 0 and @is_in_plain_view() { not result.is_empty() }
 
   light = @light / F64(count)
   var hits = List<Hit>(), moment = F64(@step.seed >> 32) / 4_294_967_296.0
@@ -244,6 +259,7 @@ fn covered(low: F64, high: F64, size: Int) -> (Int, Int) {
 fn spread(light: Vec, dither: F64, place: Place, lens: Lens, edit hits: List<Hit>) {
   claim old hits.size <= hits.size <= old hits.size + 4 and hits[..old hits.size] == old hits
   claim every hit in hits[old hits.size..] { is_beside(hit.pixel, place, lens) }
+  claim if succeeds and is_in_picture(place, lens) { hits.size > old hits.size }
 
   corner = (place - vec2(0.5, 0.5)).map(F64.floor)
   left = corner.x.to_int(-1, lens.width - 1) else return

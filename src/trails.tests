@@ -243,6 +243,35 @@ test "a step's heat sets the color of its counts" {
   expect (light - color(heat) * 1e10 / 16.0).length() < 10.0
 }
 
+// The spark is given the power that should make a billion red counts. At a radius of 0.2 it's drawn
+// as disks, and a ball that's behind it hides nothing.
+fn expect_all_light(heat: F64, depth: F64, radius: F64) {
+  lens = Lens { ..camera, focus: depth * 2.0, radius: radius * depth / 2.0 }
+  path = Segment { from: vec(-0.01, 0.0, 1.0) * depth, to: vec(0.01, 0.0, 1.0) * depth }
+  power = 0.1 * depth * depth / (0.9 * heat * heat + 0.1 * heat.sqrt())
+  behind = Shape.ball(shapes.Ball { center: vec(0.0, 0.0, 2.0 * depth), radius: 0.999 * depth })
+  raw = seen(Step { tick: 0, path, heat, power, glint: 1.0, seed: 7 }, [behind], lens)
+  expect (total_red(raw) / 1e9).is_near(1.0, 0.005)
+}
+
+test "a spark in plain view gives all its light, however dull it is" {
+  radius = each(0.0, 0.02, 0.2)
+  for hundredths in 1..=100 { expect_all_light(F64(hundredths) / 100.0, 2.0, radius) }
+  for power in 3..=300 { expect_all_light((0.1).powi(power), 2.0, radius) }
+}
+
+// These reach 900 km. A spark that leaves a far corner at top speed gets about 100 km away.
+test "a spark in plain view gives all its light, however far away it is" {
+  radius = each(0.0, 0.02, 0.2)
+  for power in 0..=185 { expect_all_light(1.0, 0.02 * (1.1).powi(power), radius) }
+}
+
+test "a spark in plain view gives all its light at any heat and distance together" (seed: u32) {
+  var rng = random.new(seed)
+  (heat, depth) = (any_scale(edit rng, 1e-6, 1.0), any_scale(edit rng, 0.02, 1e6))
+  expect_all_light(heat, depth, each(0.0, 0.02, 0.2))
+}
+
 test "a spark behind the camera or outside the picture adds nothing" {
   at = each(vec(0.0, 0.0, -4.0), space.zero, vec(1.0, 0.0, 4.0), vec(0.0, -1.0, 4.0))
   expect seen(flash_at(at)) == Sensor(41, 41)
