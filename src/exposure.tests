@@ -187,3 +187,28 @@ test "the surface that sparks slide on hides none of their light" (seed: u32) {
 
   expect unhidden != Sensor(24, 16) and between(world, 0, 100) == unhidden
 }
+
+test "a dull or distant spark adds light in each millisecond until it goes out" {
+  (at, heat): (Point, sources.Share) =
+    each(([-9999.0, -9999.0, -9999.0], 1e-9), ([10_000.0, 10_000.0, 10_000.0], 0.05))
+  corner: Point = [-10_000.0, -10_000.0, -10_000.0]
+  world = Scene {
+    camera: scene.Camera { at: corner, look_at: at, width: 24, height: 16, aperture: 0.0 },
+    sources: [
+      sources.Source {
+        at,
+        heat,
+        rate: 1000.0,
+        stop: 0.001,
+        life: 0.02,
+        brightness: 1000.0,
+        split: 0.0,
+      },
+    ],
+  }.world()
+
+  dies = sources.born_at(world.sources, world.seed, 0)[0].dies
+  for tick in 0..=20 {
+    expect (between(world, tick, tick + 1) != Sensor(24, 16)) == (tick < dies)
+  }
+}

@@ -114,6 +114,11 @@ fn fly(start: Spark, air: Air, obstacles: Obstacles, edit steps: List<Step>) -> 
     steps.size > old steps.size and ends_with(steps[steps.size - 1], piece)
   }
 
+  // With nothing in its way, a spark has a step for every tick of its life, unless it splits.
+  claim if result.is_empty() and is_open_space(obstacles) {
+    steps.size - old steps.size == max(start.dies - start.now, 0)
+  }
+
   var spark = start, rng = random.new(start.seed)
   can_split = start.generation < last_generation
   fuse = if can_split and rng.chance(start.split) { 0.15 + 0.5 * rng.float() } else { 1.0 }
@@ -121,6 +126,9 @@ fn fly(start: Spark, air: Air, obstacles: Obstacles, edit steps: List<Step>) -> 
   while spark.now < spark.dies {
     invariant start.now <= spark.now and spark.dies <= start.dies
     invariant every step in steps[old steps.size..] { start.now <= step.tick < start.dies }
+    invariant steps.size - old steps.size == spark.now - start.now
+    invariant spark.now <= max(start.dies, start.now)
+    invariant if is_open_space(obstacles) { spark.dies == start.dies }
     invariant if steps.size == old steps.size {
       identical(spark, start)
     } else {
@@ -164,6 +172,7 @@ fn advance(edit spark: Spark, air: Air, obstacles: Obstacles, edit rng: random.R
     spark.dies == old spark.dies
   }
 
+  claim if is_open_space(obstacles) { result is not none and spark.dies == old spark.dies }
   claim spark.heat == cooled(old spark.heat, old spark.dies - old spark.now)
 
   // Drag draws the spark toward the velocity that it would settle at, falling through this air.

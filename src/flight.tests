@@ -582,3 +582,16 @@ test "a spark that starts any deeper than the surface is smothered" (seed: u32) 
   spark = Spark { ..ember, position, velocity: any_heading(edit rng) * 1000.0 }
   expect follow(spark, still_air(), Obstacles([slab(space.zero, frame)])).is_empty()
 }
+
+test "a spark that touches nothing lasts its whole life, however dull or far off" {
+  spark = Spark {
+    ..ember,
+    dies: 30_100,
+    position: vec(1.0, 1.0, 1.0) * 20_000.0,
+    velocity: vec(1000.0, 0.0, 0.0),
+    heat: each(1.0, 1e-300),
+  }
+
+  steps = follow(spark, Air(Wind { velocity: [1000.0, 1000.0, 1000.0] }, [], 1), ground())
+  expect steps.size == 30_000 and steps.all(step => step.heat > 0.0 and step.power == 1.0)
+}

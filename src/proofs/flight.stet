@@ -12,3 +12,7 @@ spec fn is_one_line(steps: [Step], spark: Spark) -> Bool {
 spec fn ends_with(step: Step, spark: Spark) -> Bool {
   spark.now == step.tick + 1 and identical(spark.position, step.path.to) and spark.heat <= step.heat
 }
+
+spec fn is_open_space(obstacles: Obstacles) -> Bool {
+  every path: Segment { obstacles.first_contact(path) is none }
+}
