@@ -166,8 +166,7 @@ fn advance(edit spark: Spark, air: Air, obstacles: Obstacles, edit rng: random.R
   claim result is none
     or stays_outside(Segment { from: old spark.position, to: spark.position }, obstacles)
 
-  // Only striking a solid or resting on one shortens its life, and it always cools at that life's
-  // pace.
+  // Only striking a solid or resting on one shortens its life, which sets how fast it cools.
   claim if result == 0.0 and not spark.has_just_bounced and spark.velocity != space.zero {
     spark.dies == old spark.dies
   }
@@ -196,8 +195,9 @@ fn travel(edit spark: Spark, earlier: Vec, obstacles: Obstacles, edit rng: rando
   var path = Segment { from: spark.position, to: spark.position + unhindered * tick_seconds }
   var normals = List<Vec>(), lift = space.zero, impact = 0.0
   loop {
-    contact = obstacles.first_contact(path) else {
-      if not obstacles.holds(path.to) { break }
+    search = obstacles.search(path)
+    contact = search.first else {
+      if not (search.came_near and obstacles.holds(path.to)) { break }
 
       // Rounding hid a contact at the very end, and the next tick would smother the spark.
       path.to = obstacles.free_point_beside(path.to) else path.from

@@ -13,6 +13,8 @@ pub type Obstacles { nodes: List<Node> }
 data Node { bounds: Bounds, end: Size, shape: Shape? }
 data Bounds { low: Vec, high: Vec }
 
+pub data Search { first: Contact?, came_near: Bool }
+
 // Bounds are widened by this much, so that rounding can't hide a shape that a line just touches.
 const slack = 1e-6
 
@@ -39,13 +41,19 @@ pub fn Obstacles.first_contact(self, segment: Segment) -> Contact? {
   claim result is none
     or any shape: Shape { @has(shape) and identical(result, shape.contact(segment)) }
 
-  var first: Contact? = none
+  @search(segment).first
+}
+
+// Returns the first contact, and whether any shape was near enough to be tried.
+pub fn Obstacles.search(self, segment: Segment) -> Search {
+  var first: Contact? = none, came_near = false
   spec var tried = List<Shape>()
   @each_near(segment, 0.0, shape => {
     invariant every each in tried { is_no_later(first, each.contact(segment)) }
     invariant if first is some(found) { found.fraction < 2.0 }
 
     spec tried = tried + [shape]
+    came_near = true
     if shape.contact(segment) is some(found) and found.fraction < (first?.fraction else 2.0) {
       first = found
     }
@@ -55,7 +63,7 @@ pub fn Obstacles.first_contact(self, segment: Segment) -> Contact? {
     if @is_near(shape, segment, 0.0) { is_among(shape, tried) }
   }
 
-  first
+  Search { first, came_near }
 }
 
 // Whether the point is inside a shape, or exactly on one.
