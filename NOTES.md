@@ -1,7 +1,8 @@
 # Notes
 
 ## Open questions
-None.
+- **Should a source on a surface keep the sparks that it aims into it?** Here a spark starts 0.1 mm along its way, so one that's aimed more than about 6 degrees into the surface starts inside, and is never seen. A source that lies on the ground and points along it with a wide `spread` loses up to half of its sparks. They could strike the ground instead.
+- **Should a `heat` of exactly 0 glow?** Here it's a spark that has gone out, and gives no light, while any heat above 0 gives some. Making it dull red would change the counts of scenes that have one.
 
 ## Rules that must always hold
 1. A spark adds light only while the shutter is open.
