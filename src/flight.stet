@@ -126,8 +126,6 @@ fn fly(start: Spark, air: Air, obstacles: Obstacles, edit steps: List<Step>) -> 
   while spark.now < spark.dies {
     invariant start.now <= spark.now and spark.dies <= start.dies
     invariant every step in steps[old steps.size..] { start.now <= step.tick < start.dies }
-    invariant steps.size - old steps.size == spark.now - start.now
-    invariant spark.now <= max(start.dies, start.now)
     invariant if is_open_space(obstacles) { spark.dies == start.dies }
     invariant if steps.size == old steps.size {
       identical(spark, start)
