@@ -1,23 +1,26 @@
 # Notes
 
 ## Open questions
-- **Should a source on a surface keep the sparks that it aims into it?** Here a spark starts 0.1 mm along its way, so one that's aimed more than about 6 degrees into the surface starts inside, and is never seen. A source that lies on the ground and points along it with a wide `spread` loses up to half of its sparks. They could strike the ground instead.
-- **Should a `heat` of exactly 0 glow?** Here it's a spark that has gone out, and gives no light, while any heat above 0 gives some. Making it dull red would change the counts of scenes that have one.
+None.
 
 ## Rules that must always hold
 1. A spark adds light only while the shutter is open.
 2. A spark adds no light along a line that a solid blocks.
-3. Two back-to-back exposures add up to exactly the raw counts of one long one.
+3. Two back-to-back exposures add up to exactly the raw counts of one long one, wherever the cut falls in a stroke, a turn or a beat.
 4. The photograph never has more burned-out pixels than I allowed.
 5. A spark never passes through a solid, and never gets hotter, also when it slides into a corner.
 6. The same scene always gives the same photograph, and the same sparks wherever I put the camera.
 7. A sliding spark slows only as friction, gravity, the air or something in its way slows it.
-8. Every running source gives its sparks.
-9. Every spark that's in plain view while the shutter is open adds its light, however dull or distant it is.
+8. Every running source gives its sparks. In a beat, they're exactly those that it would give without `pulse`.
+9. Every spark that's in plain view while the shutter is open adds its light, however dull or distant it is. A `heat` of exactly 0 has none to add.
 10. A pixel is burned out if any channel is 255. The allowed share is a ceiling, so a picture with few highlights isn't brightened until they burn.
 11. Time is whole milliseconds. An exposure has the one in which it opens, and not the one in which it closes.
 12. The glow may cross a silhouette in the photograph, and never in the raw counts.
 13. The aperture changes the amount of light by under 2%, apart from the grain of single counts.
+14. A spark is born where its source is in that millisecond, as closely as with a still source, and never in a rest.
+15. Each spark takes its source's place, aim and velocity at a moment of its own, anywhere in its millisecond with equal chance.
+16. Path and spin keep the scene's clock, whatever the `start`, the pulse or the shutter.
+17. A spark that a source on a surface aims into it strikes it, and isn't lost.
 
 ## Other rules that a user would notice
 - Time starts at 0 with no sparks in the air. To photograph a fire that's already burning, open the shutter later.
@@ -26,6 +29,9 @@
 - A fraction of a count is counted by chance, in the same way on every run, so a faint, distant and very blurred spark keeps its light and color, and looks grainy.
 - Sparks don't light the solids. Only lamps and the sky do, and they're always on. Solids cast no shadows in the haze, and don't deflect the wind.
 - A spark that starts inside a solid is never seen. One that's within about 0.01 mm of the surface is on it, and is moved that far to clear it.
+- A spark starts 0.1 mm along its aim, unless that would bury it, and then it starts where it was born. This goes spark by spark, so a source whose `radius` reaches into a solid still loses the sparks that are born inside.
+- A source that moves has the same sparks, with the same sizes, lives and heats, as it would if it stood still.
+- An `axis` may have any length but 0. A spin's speed comes from the part of its arm that's at right angles to the axis. Exactly 1000 m/s is allowed, and a path and a spin together may go faster.
 - A spark isn't seen in a millisecond in which it's ever less than a centimeter in front of the lens.
 - A spark slides once it would bounce at less than about 6 cm/s, a hop of 0.2 mm, or at more than that where the wind presses it to the surface. Friction is 0.3 of the load on each surface, so a groove slows it more than a floor does.
 - Each impact costs a spark a twentieth of its remaining life, even if its `bounce` is 0, and so does each millisecond at rest. Sliding costs nothing.
