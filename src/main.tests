@@ -291,3 +291,8 @@ test "a dull spark is seen, and so is one that's a kilometer away" with scenario
   source = pinpoint(each(`"at": [0.11, 1.07, 0], "heat": 0.05`, `"at": [27, 18, 1000]`))
   with_tool(() => expect_shot(:sparks, along_z, source, ""))
 }
+
+test "a heat of exactly 0 gives no light" with scenarios {
+  source = pinpoint(`"at": [0.11, 1.07, 0], "heat": 0, "brightness": 1000`)
+  with_tool(() => expect_shot(:black, along_z, source, ""))
+}

@@ -46,7 +46,7 @@ pub data Spark {
   dies: Int,
   position: Vec,
   velocity: Vec,
-  heat: Share,  // from 1 for yellow to 0 for dull red
+  heat: Share,  // from 1 for yellow, through dull red, to 0 for no light
   power: F64,
   fall_speed: F64,
   bounce: F64,
