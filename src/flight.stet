@@ -64,12 +64,20 @@ pub fn follow(spark: Spark, air: Air, obstacles: Obstacles) -> List<Step> {
 }
 
 // A solid's surface counts as part of it, so a spark that's born there has to start just off it.
+// One whose head start would bury it goes without, and so strikes the solid.
 fn lifted_clear(spark: Spark, obstacles: Obstacles) -> Spark {
   claim identical(result, Spark { ..spark, position: result.position })
   claim obstacles.holds(spark.position) or identical(result, spark)
 
-  if not obstacles.holds(spark.position) { return spark }
-  Spark { ..spark, position: obstacles.free_point_beside(spark.position) else spark.position }
+  position = free_point_at(spark.position, obstacles)
+    else free_point_at(spark.position - spark.head_start, obstacles)
+    else spark.position
+  Spark { ..spark, position }
+}
+
+// Returns this point, or one just beside it if it's on a surface, or none if it's buried.
+fn free_point_at(point: Vec, obstacles: Obstacles) -> Vec? {
+  if obstacles.holds(point) { obstacles.free_point_beside(point) } else { point }
 }
 
 spec fn is_one_trail(steps: [Step], spark: Spark) -> Bool {

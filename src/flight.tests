@@ -545,21 +545,27 @@ fn expect_a_whole_life(spark: Spark, parts: List<Shape>) {
   for step in steps { expect not Obstacles(parts).holds(step.path.to) }
 }
 
+// Returns a point on the surface of one of a solid's shapes, and the normal there.
+fn point_on(solid: Solid, shape: Shape, edit rng: random.Rng) -> (Vec, Vec) {
+  target = if solid is :ground(floor) {
+    vec(0.0, floor.level - 1.0, 0.0)
+  } else {
+    point_in(shape, edit rng)
+  }
+
+  heading = if solid is :ground(_) { -space.up } else { any_heading(edit rng) }
+  line = Segment { from: target - heading * 1e5, to: target }
+  meeting = shape.contact(line) else panic("the line ends inside")
+  (line.at(meeting.fraction), meeting.normal)
+}
+
 test "a spark that starts on any surface, aimed along it, isn't lost" (solid: Solid, seed: u32) {
   var rng = random.new(seed)
   for shape in solid.shapes() {
-    target = if solid is :ground(floor) {
-      vec(0.0, floor.level - 1.0, 0.0)
-    } else {
-      point_in(shape, edit rng)
-    }
-
-    heading = if solid is :ground(_) { -space.up } else { any_heading(edit rng) }
-    line = Segment { from: target - heading * 1e5, to: target }
-    meeting = shape.contact(line) else panic("the line ends inside")
-    along = meeting.normal.cross(any_heading(edit rng)).normalize() else continue
+    (at, normal) = point_on(solid, shape, edit rng)
+    along = normal.cross(any_heading(edit rng)).normalize() else continue
     speed = any_scale(edit rng, 0.01, 1000.0)
-    expect_a_whole_life(first_spark(line.at(meeting.fraction), along, speed, seed), [shape])
+    expect_a_whole_life(first_spark(at, along, speed, seed), [shape])
   }
 }
 
@@ -573,6 +579,63 @@ test "a spark that starts in a corner, a groove or a joint isn't lost" (seed: u3
     groove(tilt),
   )
   expect_a_whole_life(first_spark(space.zero, vec(1.0, 0.0, 0.0), 10.0, seed), parts)
+}
+
+test "a spark that starts on any surface, aimed into it, isn't lost" (solid: Solid, seed: u32) {
+  var rng = random.new(seed)
+  for shape in solid.shapes() {
+    (at, normal) = point_on(solid, shape, edit rng)
+    aim = Frame.facing(-normal).to_world(space.random_in_cone(edit rng, 1.3))
+    spark = first_spark(at, aim, any_scale(edit rng, 5.0, 1000.0), seed)
+    obstacles = Obstacles([shape])
+    steps = follow(spark, still_air(), obstacles)
+    expect steps.size == 20 and (steps[0].path.from - at).length() < 1.11e-4
+    for step in steps { expect not obstacles.holds(step.path.to) }
+
+    // The head start takes a spark right past a solid that's thinner than that.
+    if free_point_at(spark.position, obstacles) is none {
+      expect (steps[0].path.from - at).length() < 1.1e-5
+    }
+  }
+}
+
+test "a spark bounces off the slope that it's born on or just over" (seed: u32, at: Point) {
+  var rng = random.new(seed)
+  frame = Frame.facing(any_heading(edit rng))
+  place = vec_of(at) + frame.up * each(-5e-6, 0.0, 5e-5)
+  aim = Frame.facing(-frame.up).to_world(space.random_in_cone(edit rng, 1.5))
+  spark = first_spark(place, aim, 100.0, seed)
+  steps = follow(spark, still_air(), Obstacles([slab(vec_of(at), frame)]))
+  expect steps.size == 20
+  expect 0.35 < steps[1].velocity().dot(frame.up) / -spark.velocity.dot(frame.up) < 0.41
+}
+
+test "a spark with no speed isn't lost by being aimed into the ground" (seed: u32) {
+  expect follow(first_spark(space.zero, -space.up, 0.0, seed), still_air(), ground()).size == 20
+}
+
+test "a spark that's aimed any way from the bottom of a groove isn't lost" (seed: u32) {
+  var rng = random.new(seed)
+  sides = Obstacles(groove((80.0 * rng.float()).to_radians()))
+  spark = first_spark(space.zero, any_heading(edit rng), any_scale(edit rng, 0.01, 1000.0), seed)
+  steps = follow(spark, still_air(), sides)
+  expect steps.size == 20 and steps.all(step => not sides.holds(step.path.to))
+}
+
+test "a spark that's aimed into the thinnest plate stays on its own side" (seed: u32) {
+  var rng = random.new(seed)
+  side = each(-1.0, 1.0)
+  frame = Frame.facing(vec(0.0, side, 0.0))
+  plate = Shape.box(Block { center: space.zero, frame, half_size: vec(99.0, 99.0, 0.001 / 16.0) })
+  aim = -frame.to_world(space.random_in_cone(edit rng, each(0.0, 1.5)))
+  spark = first_spark(frame.forward * 0.001 / 16.0, aim, 1000.0, seed)
+  steps = follow(spark, still_air(), Obstacles([plate]))
+  expect steps.size == 20 and steps.all(step => step.path.to.y * side > 0.0)
+}
+
+test "a spark that's born under the surface and aimed deeper is smothered" (seed: u32) {
+  spark = first_spark(vec(0.0, -each(1.1e-5, 5e-5, 1e-4, 1e-3), 0.0), -space.up, 10.0, seed)
+  expect follow(spark, still_air(), ground()).is_empty()
 }
 
 test "a spark that starts any deeper than the surface is smothered" (seed: u32) {

@@ -296,3 +296,14 @@ test "a heat of exactly 0 gives no light" with scenarios {
   source = pinpoint(`"at": [0.11, 1.07, 0], "heat": 0, "brightness": 1000`)
   with_tool(() => expect_shot(:black, along_z, source, ""))
 }
+
+// Returns a camera that looks along z at this point, from a meter away.
+fn close_up(x: F64, y: F64) -> Text {
+  "\"at\": [{x}, {y}, -1], \"look_at\": [{x}, {y}, 0], \"view\": 20"
+}
+
+test "sparks bounce up from a torch that lies on the ground and points into it" with scenarios {
+  source = `{"at": [0, 0, 0], "toward": [0, -1, 0], "spread": 0, "speed": 10, "rate": 1000, `
+    + `"stop": 0.003, "fall_speed": 1000, "split": 0}`
+  with_tool(() => expect_shot(:sparks, close_up(0.0, 0.1), source, level_ground))
+}

@@ -54,6 +54,7 @@ pub data Spark {
   flicker: F64,
   generation: Int = 0,  // how many splits it has come through
   has_just_bounced: Bool = false,
+  head_start: Vec = space.zero,  // from where it was born to its first position
   seed: u64,
 }
 
@@ -137,6 +138,7 @@ fn Source.emit(self, tick: Tick, edit rng: random.Rng) -> Spark {
     bounce: @bounce,
     split: @split,
     flicker: @flicker,
+    head_start: heading * head_start,
     seed: rng.next(),
   }
 }
