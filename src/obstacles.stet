@@ -74,8 +74,15 @@ pub fn Obstacles.holds(self, point: Vec) -> Bool {
 // Returns a point just beside this one that no shape holds, or none if this one is buried. It tries
 // every direction, since in a corner or at a joint the way out of one shape may lead into another.
 pub fn Obstacles.free_point_beside(self, point: Vec) -> Vec? {
-  way = try ways_out.first_where(each => not @holds(point + each * surface_depth))
-  point + way * surface_depth
+  nearby = @near(Segment { from: point, to: point }, surface_depth)
+  for way in ways_out {
+    beside = point + way * surface_depth
+    if nearby.all(shape => shape.contact(Segment { from: beside, to: beside }) is none) {
+      return beside
+    }
+  }
+
+  none
 }
 
 // Returns every shape that comes within `margin` of the segment, and perhaps some others.
