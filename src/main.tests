@@ -233,13 +233,13 @@ fn grinder(settings: Str) -> Text {
 type Shot = black | sparks
 
 // One pixel of this picture may burn, and any sparks burn it.
-fn expect_shot(shot: Shot, camera: Str, sources: Str, solids: Str) {
+fn expect_shot(shot: Shot, camera: Str, sources: Str, solids: Str, options: Str = "") {
   dials = `"width": 100, "height": 100, "aperture": 0, "shutter": 1, "burn": 0.01`
   write_file(
     "case.json",
     "\{\"camera\": \{{camera}, {dials}}, \"sources\": [{sources}], \"solids\": [{solids}]}",
   )
-  outcome = run_command("shoot case.json -o case.ppm")
+  outcome = run_command("shoot case.json -o case.ppm {options}")
   expect outcome.exit_code == 0 and outcome.stdout == ""
   expect outcome.stderr.contains(match shot {
     :black => "white is 1 counts"
@@ -306,4 +306,29 @@ test "sparks bounce up from a torch that lies on the ground and points into it" 
   source = `{"at": [0, 0, 0], "toward": [0, -1, 0], "spread": 0, "speed": 10, "rate": 1000, `
     + `"stop": 0.003, "fall_speed": 1000, "split": 0}`
   with_tool(() => expect_shot(:sparks, close_up(0.0, 0.1), source, level_ground))
+}
+
+test "a hammer is dark for the whole of a rest, and lit as a beat begins" with scenarios {
+  source = pinpoint(`"at": [0, 0, 0], "pulse": {"on": 0.02, "off": 0.23}, "start": 0.1`)
+  with_tool(() => {
+    expect_shot(:black, close_up(0.001, 0.001), source, "", "--open 0.37 --shutter 0.23")
+    expect_shot(:sparks, close_up(0.001, 0.001), source, "", "--open 0.6 --shutter 0.001")
+  })
+}
+
+// The scene's second source has these fields, and `place` is the part of it that's at fault.
+fn expect_refusal(fields: Str, place: Str, reason: Str) {
+  write_file("bad.json", small_scene.replace("}]", "}, \{{fields}}]"))
+  expect run_command("shoot bad.json") == refused("bad.json:3: \"sources[1]{place}\": {reason}")
+}
+
+test "a pulse that makes no sense is refused" with scenarios {
+  (pulse, place, reason) = each(
+    (`{"on": 0, "off": 1}`, ".on", "must be 0.001 to 86400"),
+    (`{"on": 86400.001, "off": 1}`, ".on", "must be 0.001 to 86400"),
+    (`{"on": 1, "off": -0.001}`, ".off", "must be 0 to 86400"),
+    (`{"on": 1}`, ".off", "is needed"),
+    (`{"off": 1}`, ".on", "is needed"),
+  )
+  with_tool(() => expect_refusal(`"at": [0, 0, 0], "pulse": ` + pulse, ".pulse{place}", reason))
 }

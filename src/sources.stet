@@ -18,6 +18,9 @@ type Spread = F64 where 0.0 <= it <= 180.0, "must be 0 to 180"
 type Radius = F64 where 0.0 <= it <= 10_000.0, "must be 0 to 10000"
 type FallSpeed = F64 where 0.01 <= it <= 1000.0, "must be 0.01 to 1000"
 type Direction = Point where space.are_apart(it, [0.0, 0.0, 0.0]), "must not be zero"
+type Beat = Thousandths where 0.001 <= it <= 86_400, "must be 0.001 to 86400"
+
+pub data Pulse { on: Beat, off: Seconds }
 
 // README.md says what each field means.
 pub data Source {
@@ -29,6 +32,7 @@ pub data Source {
   rate: Rate = 100.0,
   start: Seconds = 0,
   stop: Seconds? = none,
+  pulse: Pulse? = none,
   life: Life = 2,
   heat: Share = 1.0,
   brightness: Brightness = 1.0,
@@ -88,7 +92,7 @@ fn Source.sparks_at(self, seed: Int, index: Int, tick: Tick) -> List<Spark> {
   claim every spark in result { spark.now == tick and comes_from(spark, self) }
 
   // While it runs, a source gives a tick's worth of its rate, rounded up or down by chance.
-  claim if @start.units <= tick and (if @stop is some(stop) { tick < stop.units } else { true }) {
+  claim if runs_at(self, tick) {
     result.size == (@rate * 0.001 + first_draw(stream_of(seed, index, tick))).to_int()
   }
 
@@ -106,16 +110,36 @@ spec fn first_draw(stream: random.Rng) -> F64 {
 }
 
 spec fn comes_from(spark: Spark, source: Source) -> Bool {
-  source.start.units <= spark.now < spark.dies <= spark.now + source.life.units
-    and (if source.stop is some(stop) { spark.now < stop.units } else { true })
+  runs_at(source, spark.now)
+    and spark.now < spark.dies <= spark.now + source.life.units
     and spark.heat <= source.heat
     and spark.bounce == source.bounce
     and spark.split == source.split
     and spark.flicker == source.flicker
 }
 
+// This doesn't call `is_running`, so that a slip there breaks the proof.
+spec fn runs_at(source: Source, tick: Int) -> Bool {
+  source.start.units <= tick
+    and (if source.stop is some(stop) { tick < stop.units } else { true })
+    and not rests_at(source, tick)
+}
+
+spec fn rests_at(source: Source, tick: Int) -> Bool {
+  pulse = source.pulse else return false
+  period = pulse.on.units + pulse.off.units
+  latest_beat = source.start.units + (tick - source.start.units) / period * period
+  tick >= latest_beat + pulse.on.units
+}
+
 fn Source.is_running(self, tick: Tick) -> Bool {
-  @start.units <= tick and (@stop is not some(stop) or tick < stop.units)
+  @start.units <= tick
+    and (@stop is not some(stop) or tick < stop.units)
+    and (@pulse is not some(pulse) or pulse.is_on(tick - @start.units))
+}
+
+fn Pulse.is_on(self, since_start: Int) -> Bool {
+  since_start % (@on.units + @off.units) < @on.units
 }
 
 // Most sparks are small, and a few large ones burn brighter and longer, and fall faster.

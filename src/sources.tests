@@ -103,7 +103,7 @@ test "any source gives its rate of sparks, after any others" (
   drawn: Source,
   tick: Tick,
 ) {
-  source = Source { ..drawn, start: 0, stop: none }
+  source = Source { ..drawn, start: 0, stop: none, pulse: none }
   added = born_at(others + [source], 1, tick).size - born_at(others, 1, tick).size
   expect (F64(added) - source.rate / 1000.0).abs() < 1.0
 }
@@ -111,4 +111,32 @@ test "any source gives its rate of sparks, after any others" (
 test "a source that makes no sense is refused" {
   rest = each(`"toward": [0, 0, 0]`, `"start": 2, "stop": 1`, `"life": 0`, `"start": 0.0005`)
   expect json.decode_strict<Source>(`{"at": [0, 0, 0], ` + rest + `}`) fails json.Error { .. }
+}
+
+type FewTicks = Int where 0 <= it <= 20
+
+fn seconds(ticks: Int) -> Thousandths { Thousandths.units(ticks) }
+
+test "a pulsed source has its steady sparks in each beat, and none in a rest" (
+  drawn: Source,
+  start: FewTicks,
+  on: FewTicks,
+  off: FewTicks,
+) {
+  steady = Source { ..drawn, rate: 1500.0, start: seconds(start), stop: 0.09, pulse: none }
+  pulsed = Source { ..steady, pulse: Pulse { on: seconds(on + 1), off: seconds(off) } }
+  var beats = List.filled(start, false)
+  while beats.size < 100 { beats += List.filled(on + 1, true) + List.filled(off, false) }
+  for tick, is_beat in beats {
+    born = born_at([pulsed], 1, tick)
+    expect born.is_empty() == (not is_beat or tick >= 90)
+    expect not is_beat or born == born_at([steady], 1, tick)
+  }
+}
+
+test "a pulse is still on time after two days" {
+  hammer = Source { ..torch, start: 0.1, pulse: Pulse { on: 0.02, off: 0.23 } }
+  expect [-151, -150, -131, -130].map(
+    early => born_at([hammer], 1, shutter.end_of_time + early).size
+  ) == [0, 3, 3, 0]
 }
