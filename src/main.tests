@@ -332,3 +332,49 @@ test "a pulse that makes no sense is refused" with scenarios {
   )
   with_tool(() => expect_refusal(`"at": [0, 0, 0], "pulse": ` + pulse, ".pulse{place}", reason))
 }
+
+test "a stroke keeps the scene's clock, and is seen after it has gone through a ball"
+    with scenarios {
+  source = pinpoint(
+    `"path": [{"time": 1, "at": [0, 0, 0]}, {"time": 2, "at": [2, 0, 0]}, `
+      + `{"time": 4, "at": [2, 2, 0]}], "start": 0.5`
+  )
+  ball = `{"shape": "ball", "at": [1, 0, 0], "radius": 0.3}`
+  with_tool(() => {
+    expect_shot(:sparks, close_up(2.001, 1.0), source, ball, "--open 2.99 --shutter 0.02")
+    expect_shot(:black, close_up(2.001, 1.0), source, ball, "--shutter 2.8")
+    expect_shot(:black, along_z, source, ball, "--open 1.351 --shutter 0.298")
+  })
+}
+
+test "a fast source draws a line within one millisecond" with scenarios {
+  source = `{"path": [{"time": 0, "at": [0, 0, 0]}, {"time": 0.001, "at": [0.9, 0, 0]}], `
+    + `"carry": 0, "speed": 0, "rate": 50000, "life": 0.001, "split": 0}`
+  with_tool(() => expect_shot(:sparks, close_up(0.25, 0.001), source, "", "--shutter 0.001"))
+}
+
+test "a path may run along the ground, and point into it" with scenarios {
+  source = pinpoint(
+    `"path": [{"time": 0, "at": [0, 0, 0]}, {"time": 1, "at": [2, 0, 0]}], "toward": [0, -1, 0]`
+  )
+  with_tool(() => expect_shot(:sparks, over_the_floor, source, level_ground))
+}
+
+test "a path or a carry that makes no sense is refused" with scenarios {
+  begun = `"path": [{"time": 0, "at": [0, 0, 0]}, {"time": 1, "at": [1, 0, 0]}`
+  one_place = "it must have either `at` or `path`, and not both"
+  too_fast = "must not move the source faster than 1000 m/s"
+  (fields, place, reason): (Text, Text, Text) = each(
+    (begun + `], "at": [0, 0, 0]`, "", one_place),
+    ("", "", one_place),
+    (`"path": []`, ".path", "must have two or more points"),
+    (`"path": [{"time": 0, "at": [0, 0, 0]}]`, ".path", "must have two or more points"),
+    (begun + `, {"time": 1, "at": [1, 1, 0]}]`, ".path", "must have rising times"),
+    (begun + `, {"time": 0.5, "at": [1, 0, 0]}]`, ".path", "must have rising times"),
+    (begun + `, {"time": 1.001, "at": [1.6, 0.6, 0.53]}]`, ".path", too_fast),
+    (begun + `, {"time": 86401, "at": [1, 0, 0]}]`, ".path[2].time", "must be 0 to 86400"),
+    (begun + `, {"time": 99, "at": [10001, 0, 0]}]`, ".path[2].at[0]", "must be -10000 to 10000"),
+    (begun + `], "carry": 1.01`, ".carry", "must be 0 to 1"),
+  )
+  with_tool(() => expect_refusal(fields, place, reason))
+}

@@ -129,7 +129,7 @@ test "a field that's left out has the default that README.md gives" {
       "sources": [\{
         "at": [0, 0, 0], "radius": 0, "toward": [0, 1, 0], "spread": 30, "speed": 2, "rate": 100,
         "start": 0, "life": 2, "heat": 1, "brightness": 1, "fall_speed": 2, "bounce": 0.4,
-        "split": 0.1, "flicker": 0.3
+        "split": 0.1, "flicker": 0.3, "carry": 1
       }],
       "wind": \{"velocity": [0, 0, 0], "swirl": 0, "eddy_size": 1},
       "columns": [\{"at": [0, 0, 0], "radius": 1, "height": 1, "lift": 1, "twist": 0}],

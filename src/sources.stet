@@ -2,6 +2,7 @@
 import json { Json }
 import random
 import ./air { Speed }
+import ./motion { Fraction, Pose, Waypoints }
 import ./shutter { Seconds, Thousandths, Tick, ticks_per_second }
 import ./space { Frame, Point, Vec, vec_of }
 
@@ -24,7 +25,9 @@ pub data Pulse { on: Beat, off: Seconds }
 
 // README.md says what each field means.
 pub data Source {
-  at: Point,
+  at: Point? = none,
+  path: Waypoints? = none,
+  carry: Share = 1.0,
   radius: Radius = 0.0,
   toward: Direction = [0.0, 1.0, 0.0],
   spread: Spread = 30.0,
@@ -40,7 +43,9 @@ pub data Source {
   bounce: Share = 0.4,
   split: Share = 0.1,
   flicker: Share = 0.3,
-} where start <= (stop else start), "it can't stop before it starts"
+}
+  where start <= (stop else start), "it can't stop before it starts",
+    (at is none) != (path is none), "it must have either `at` or `path`, and not both"
 
 pub Source is Json
 
@@ -84,8 +89,15 @@ pub fn born_at(sources: [Source], seed: Int, tick: Tick) -> List<Spark> {
 }
 
 fn stream_of(seed: Int, index: Int, tick: Tick) -> random.Rng {
-  random.stream(seed, (index + 1) * (shutter.end_of_time + 1) + tick)
+  random.stream(seed, stream_number(index, tick))
 }
+
+// The moments of birth have a stream of their own, so that moving changes nothing else in a spark.
+fn moments_of(seed: Int, index: Int, tick: Tick) -> random.Rng {
+  random.stream(seed, -stream_number(index, tick))
+}
+
+fn stream_number(index: Int, tick: Tick) -> Int { (index + 1) * (shutter.end_of_time + 1) + tick }
 
 // `index` is the source's place in the scene's list.
 fn Source.sparks_at(self, seed: Int, index: Int, tick: Tick) -> List<Spark> {
@@ -99,8 +111,12 @@ fn Source.sparks_at(self, seed: Int, index: Int, tick: Tick) -> List<Spark> {
   if not @is_running(tick) { return [] }
   var rng = stream_of(seed, index, tick)
   count = (@rate * shutter.tick_seconds + rng.float()).to_int() else panic("rates are finite")
-  var born = List<Spark>()
-  for _ in 0..count { born.push(@emit(tick, edit rng)) }
+  if count == 0 { return [] }
+  var born = List<Spark>(), moments = moments_of(seed, index, tick)
+  for _ in 0..count {
+    born.push(@emit(tick, @pose_at(tick, moments.float()), edit rng))
+  }
+
   born
 }
 
@@ -142,20 +158,29 @@ fn Pulse.is_on(self, since_start: Int) -> Bool {
   since_start % (@on.units + @off.units) < @on.units
 }
 
+fn Source.pose_at(self, tick: Tick, moment: Fraction) -> Pose {
+  toward = vec_of(@toward)
+  if @path is some(path) {
+    Pose.on_path(path, toward, tick, moment)
+  } else {
+    Pose { at: vec_of(@at else panic("a source has a place or a path")), toward }
+  }
+}
+
 // Most sparks are small, and a few large ones burn brighter and longer, and fall faster.
-fn Source.emit(self, tick: Tick, edit rng: random.Rng) -> Spark {
+fn Source.emit(self, tick: Tick, pose: Pose, edit rng: random.Rng) -> Spark {
   claim if @is_running(tick) { comes_from(result, self) }
 
   size = rng.float().powi(2)
   life = F64(@life.units) * (0.25 + 0.45 * size + 0.3 * rng.float())
   aim = space.random_in_cone(edit rng, @spread.to_radians())
-  heading = Frame.facing(vec_of(@toward)).to_world(aim)
-  origin = vec_of(@at) + heading * head_start
+  heading = Frame.facing(pose.toward).to_world(aim)
+  origin = pose.at + heading * head_start
   Spark {
     now: tick,
     dies: tick + life.ceil().to_int_clamped(1, @life.units),
     position: origin + space.random_direction(edit rng) * @radius * rng.float().cbrt(),
-    velocity: heading * @speed * (0.4 + 0.6 * rng.float()),
+    velocity: heading * @speed * (0.4 + 0.6 * rng.float()) + pose.velocity * @carry,
     heat: @heat * (0.8 + 0.2 * rng.float()),
     power: @brightness * (0.1 + 0.9 * size * size),
     fall_speed: @fall_speed * (0.6 + 0.8 * size),

@@ -1,3 +1,5 @@
+import ./motion { Waypoint }
+import ./movers { any_path }
 import ./space { vec }
 
 const torch = Source { at: [1.0, 2.0, 3.0], rate: 3000.0 }
@@ -60,7 +62,7 @@ test "sparks vary over the whole range that their source's settings give" {
   expect fill(sparks.map(spark => spark.velocity.length()), 2.0, 5.0)
   expect fill(sparks.map(spark => F64(spark.dies - spark.now)), 1000.0, 4000.0)
   expect fill(
-    sparks.map(spark => (spark.position - vec_of(jet.at)).length()),
+    sparks.map(spark => (spark.position - vec(1.0, 2.0, 3.0)).length()),
     0.0,
     0.5 + head_start,
   )
@@ -139,4 +141,61 @@ test "a pulse is still on time after two days" {
   expect [-151, -150, -131, -130].map(
     early => born_at([hammer], 1, shutter.end_of_time + early).size
   ) == [0, 3, 3, 0]
+}
+
+// It goes a meter along x in each tick, so a spark's x is the moment of its birth, in ticks.
+const bullet = Source {
+  path: [
+    Waypoint { time: 0, at: [0.0, 0.0, 0.0] },
+    Waypoint { time: 10, at: [10_000.0, 0.0, 0.0] },
+  ],
+  spread: 0.0,
+}
+
+// Each tenth of a tick has to have its share of these births, to within four standard deviations.
+fn expect_even_moments(sparks: [Spark]) {
+  share = F64(sparks.size) / 10.0
+  expect share > 40.0
+  for tenth in 0..10 {
+    count =
+      sparks.count(spark => ((spark.position.x - F64(spark.now)) * 10.0).floor() == F64(tenth))
+    expect F64(count).is_near(share, 4.0 * share.sqrt())
+  }
+}
+
+test "sparks of every kind are born evenly through their ticks, at any rate" {
+  source = Source { ..bullet, rate: each(200.0, 1000.0, 2500.0) }
+  sparks = List.filled_by(10_000, tick => born_at([source], 1, tick)).flat_map(born => born)
+  expect sparks.all(spark => spark.position.x.floor() == F64(spark.now))
+  expect Set.of(sparks.map(spark => spark.position.x.bits())).size == sparks.size
+  expect_even_moments(sparks)
+  expect_even_moments(sparks.filter(spark => spark.power > 0.2))
+  expect_even_moments(sparks.filter(spark => spark.velocity.y > 1.4))
+}
+
+test "a source that waits on its path has the sparks of a still one" (drawn: Source, at: Point) {
+  still = Source { ..drawn, at, path: none, rate: 3000.0, start: 0, stop: none, pulse: none }
+  path: Waypoints = [Waypoint { time: 1, at }, Waypoint { time: 99, at: [0.0, 0.0, 0.0] }]
+  expect born_at([Source { ..still, at: none, path }], 1, 999) == born_at([still], 1, 999)
+}
+
+test "a spark is a still source's, moved to its moment on the path, with its share of the velocity" (
+  seed: u32,
+  carry: Share,
+) {
+  var rng = random.new(seed)
+  path = any_path(edit rng)
+  still = Source { at: [0.0, 0.0, 0.0], radius: 0.5, rate: 2500.0, carry }
+  for tick in 0..60 {
+    (start, unmoved) = (Pose.on_path(path, space.up, tick, 0.0), born_at([still], seed, tick))
+    born = born_at([Source { ..still, at: none, path }], seed, tick)
+    expect born.size == unmoved.size
+    for i, spark in born {
+      (position, velocity) = (unmoved[i].position, unmoved[i].velocity)
+      (gone, step) = (spark.position - position - start.at, start.velocity / 1000.0)
+      expect gone.length() + (step - gone).length() < step.length() + 1e-12
+      expect (spark.velocity - velocity - start.velocity * carry).length() < 1e-9
+      expect Spark { ..spark, position, velocity } == unmoved[i]
+    }
+  }
 }

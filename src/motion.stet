@@ -1,0 +1,44 @@
+// How a source moves. It all goes by the scene's clock, and nothing here knows when a source runs.
+import ./shutter { Seconds, Tick, tick_seconds }
+import ./space { Point, Vec, vec_of }
+
+// In meters a second. The extra hair keeps rounding from refusing exactly 1000.
+const top_speed = 1000.0 + 1e-8
+
+// How far through its tick a moment is.
+pub type Fraction = F64 where 0.0 <= it < 1.0
+
+// A source's place, aim and velocity at one moment.
+pub data Pose { at: Vec, toward: Vec, velocity: Vec = space.zero }
+
+pub data Waypoint { time: Seconds, at: Point }
+
+pub type Waypoints = List<Waypoint>
+  where it.size >= 2, "must have two or more points",
+    times_rise(it), "must have rising times",
+    keeps_to_top_speed(it), "must not move the source faster than 1000 m/s"
+
+fn times_rise(path: [Waypoint]) -> Bool {
+  every next in 1..path.size { path[next - 1].time < path[next].time }
+}
+
+fn keeps_to_top_speed(path: [Waypoint]) -> Bool {
+  every next in 1..path.size {
+    velocity_between(path[next - 1], path[next]).length() <= top_speed
+  }
+}
+
+fn velocity_between(from: Waypoint, to: Waypoint) -> Vec {
+  (vec_of(to.at) - vec_of(from.at)) / (F64(to.time.units - from.time.units) * tick_seconds)
+}
+
+// Times are whole ticks, so all of a tick is on one stretch of the path.
+pub fn Pose.on_path(path: Waypoints, toward: Vec, tick: Tick, moment: Fraction) -> Pose {
+  next = path.partition_point(point => point.time.units <= tick)
+  if next == 0 { return Pose { at: vec_of(path[0].at), toward } }
+  from = path[next - 1]
+  to = path.get(next) else return Pose { at: vec_of(from.at), toward }
+  velocity = velocity_between(from, to)
+  seconds = (F64(tick - from.time.units) + moment) * tick_seconds
+  Pose { at: vec_of(from.at) + velocity * seconds, toward, velocity }
+}
