@@ -1,5 +1,6 @@
 import random
 import ./geometry { any_scale }
+import ./movers { any_path, any_spin }
 import ./obstacles { Obstacles }
 import ./scene { Scene }
 import ./solids { Solid }
@@ -55,6 +56,35 @@ test "two back-to-back exposures add up to one long one" (seed: Int, a: EarlyTic
   var sum = between(world, a, a + b)
   sum.add(between(world, a + b, a + b + c))
   expect sum == between(world, a, a + b + c)
+}
+
+test "exposures add up wherever the cut falls in a stroke, a turn or a beat" (seed: u32) {
+  var rng = random.new(seed), setup = forge_with(seed)
+  setup.camera = scene.Camera { ..setup.camera, at: [0.0, 0.0, -9000.0] }
+  setup.solids = []
+  setup.sources[0] = sources.Source {
+    path: any_path(edit rng),
+    spin: any_spin(edit rng),
+    pulse: sources.Pulse { on: 0.004, off: 0.003 },
+    rate: 1500.0,
+    life: 0.02,
+    brightness: 1000.0,
+  }
+
+  (world, cut) = (setup.world(), rng.below(41))
+  var sum = between(world, 0, cut)
+  sum.add(between(world, cut, 40))
+  expect sum != Sensor(24, 16)
+  expect sum == between(world, 0, 40) and sum == plain_exposure(world, 0, 40)
+}
+
+test "sparks fly on through a rest" {
+  var pulsed = forge_with(1), stopped = forge_with(1)
+  hammer = sources.Source { ..pulsed.sources[0], rate: 1000.0 }
+  pulsed.sources[0] = sources.Source { ..hammer, pulse: sources.Pulse { on: 0.02, off: 0.23 } }
+  stopped.sources[0] = sources.Source { ..hammer, stop: 0.02 }
+  rest = between(pulsed.world(), 20, 250)
+  expect rest != Sensor(24, 16) and rest == between(stopped.world(), 20, 250)
 }
 
 test "the sky adds the same counts in every second" {

@@ -179,7 +179,9 @@ test "no spark or piece gets out of a room with thin walls" (seed: u64, speed: a
   walls = walls_at(-1.0) + walls_at(1.0)
   room = Obstacles(walls.flat_map(wall => wall.shapes()))
   var rng = random.new(seed)
-  velocity = space.random_direction(edit rng) * speed
+
+  // A path and a spin can each add as much speed as a spark has of its own.
+  velocity = space.random_direction(edit rng) * speed * each(1.0, 3.0)
   spark = Spark { ..ember, position: space.zero, velocity, bounce: rng.float(), split: 0.5, seed }
   for step in follow(spark, Air(Wind { swirl: 5.0 }, [], 1), room) {
     expect step.path.to.max_abs_component() < 0.9995

@@ -378,3 +378,30 @@ test "a path or a carry that makes no sense is refused" with scenarios {
   )
   with_tool(() => expect_refusal(fields, place, reason))
 }
+
+test "a wheel throws its sparks along +x after a quarter of a turn" with scenarios {
+  source = `{"at": [0, 0, 0], "spin": {"arm": [0, 1, 0], "axis": [0, 0, 1], "turns": 1}, `
+    + `"carry": 0, "toward": [0, 1, 0], "spread": 0, "speed": 10, "rate": 1000, `
+    + `"start": 0.25, "stop": 0.251, "fall_speed": 1000, "split": 0}`
+  with_tool(() => expect_shot(:sparks, close_up(1.5, 0.0), source, ""))
+}
+
+test "whirled wool lets its sparks go along the tangent" with scenarios {
+  source = `{"at": [0, 0, 0], "spin": {"arm": [0, 1, 0], "axis": [0, 0, 1], "turns": 2}, `
+    + `"speed": 0, "rate": 1000, "stop": 0.001, "fall_speed": 1000, "split": 0}`
+  with_tool(() => expect_shot(:sparks, close_up(2.0, 0.87), source, ""))
+}
+
+test "a spin that makes no sense is refused" with scenarios {
+  too_fast = "must not move the source faster than 1000 m/s"
+  (spin, place, reason): (Text, Text, Text) = each(
+    (`{"arm": [0, 1, 0], "axis": [0, -0.0, 0], "turns": 1}`, ".axis", "must not be zero"),
+    (`{"arm": [0, 0, 0], "axis": [0, 0, 1], "turns": 100.1}`, ".turns", "must be -100 to 100"),
+    (`{"arm": [0, 0, 0], "axis": [0, 0, 1], "turns": -100.1}`, ".turns", "must be -100 to 100"),
+    (`{"arm": [0, 1.592, 0], "axis": [0, 0, 0.1], "turns": -100}`, "", too_fast),
+    (`{"axis": [0, 0, 1], "turns": 1}`, ".arm", "is needed"),
+    (`{"arm": [0, 1, 0], "turns": 1}`, ".axis", "is needed"),
+    (`{"arm": [0, 1, 0], "axis": [0, 0, 1]}`, ".turns", "is needed"),
+  )
+  with_tool(() => expect_refusal(`"at": [0, 0, 0], "spin": ` + spin, ".spin{place}", reason))
+}

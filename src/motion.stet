@@ -1,4 +1,5 @@
 // How a source moves. It all goes by the scene's clock, and nothing here knows when a source runs.
+import math { tau }
 import ./shutter { Seconds, Tick, tick_seconds }
 import ./space { Point, Vec, vec_of }
 
@@ -17,6 +18,13 @@ pub type Waypoints = List<Waypoint>
   where it.size >= 2, "must have two or more points",
     times_rise(it), "must have rising times",
     keeps_to_top_speed(it), "must not move the source faster than 1000 m/s"
+
+type Axis = Point where it != [0.0, 0.0, 0.0], "must not be zero"
+type Turns = F64 where -100.0 <= it <= 100.0, "must be -100 to 100"
+
+pub data Spin { arm: Point, axis: Axis, turns: Turns }
+  where tip_velocity(vec_of(arm), unit(axis), turns).length() <= top_speed,
+    "must not move the source faster than 1000 m/s"
 
 fn times_rise(path: [Waypoint]) -> Bool {
   every next in 1..path.size { path[next - 1].time < path[next].time }
@@ -41,4 +49,31 @@ pub fn Pose.on_path(path: Waypoints, toward: Vec, tick: Tick, moment: Fraction) 
   velocity = velocity_between(from, to)
   seconds = (F64(tick - from.time.units) + moment) * tick_seconds
   Pose { at: vec_of(from.at) + velocity * seconds, toward, velocity }
+}
+
+// Returns the pose at the arm's tip, given the one at its foot.
+pub fn Spin.whirl(self, hub: Pose, tick: Tick, moment: Fraction) -> Pose {
+  axis = unit(@axis)
+  angle = tau * @turns * (F64(tick) + moment) * tick_seconds
+  arm = turned(vec_of(@arm), axis, angle)
+  Pose {
+    at: hub.at + arm,
+    toward: turned(hub.toward, axis, angle),
+    velocity: hub.velocity + tip_velocity(arm, axis, @turns),
+  }
+}
+
+// The turn is clockwise as you look along the axis, which is a unit vector.
+fn turned(v: Vec, axis: Vec, angle: F64) -> Vec {
+  ahead = v.cross(axis)
+  v + ahead * angle.sin() + ahead.cross(axis) * (1.0 - angle.cos())
+}
+
+fn tip_velocity(arm: Vec, axis: Vec, turns: F64) -> Vec { arm.cross(axis) * tau * turns }
+
+fn unit(axis: Axis) -> Vec {
+  // It's scaled first, since the square of a tiny length rounds to 0.
+  longest = vec_of(axis).max_abs_component()
+  scaled = vec_of(axis).map(part => part / longest)
+  scaled / scaled.length()
 }

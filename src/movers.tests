@@ -1,7 +1,7 @@
 // Random motions for tests. Those that are generated from the types seldom move in an early tick.
 import random
 import ./geometry { any_heading, any_scale }
-import ./motion { Waypoint, Waypoints }
+import ./motion { Spin, Waypoint, Waypoints }
 import ./shutter { Thousandths }
 import ./space { Point, Vec }
 
@@ -20,4 +20,14 @@ pub fn any_path(edit rng: random.Rng) -> Waypoints {
   }
 
   path
+}
+
+pub fn any_spin(edit rng: random.Rng) -> Spin {
+  turns = any_scale(edit rng, 0.1, 100.0)
+  reach = if rng.chance(0.9) { any_scale(edit rng, 0.001, 159.0 / turns) } else { 0.0 }
+  Spin {
+    arm: point_of(any_heading(edit rng) * reach),
+    axis: point_of(any_heading(edit rng) * any_scale(edit rng, 1e-6, 1e4)),
+    turns: if rng.chance(0.5) { turns } else { -turns },
+  }
 }

@@ -2,7 +2,7 @@
 import json { Json }
 import random
 import ./air { Speed }
-import ./motion { Fraction, Pose, Waypoints }
+import ./motion { Fraction, Pose, Spin, Waypoints }
 import ./shutter { Seconds, Thousandths, Tick, ticks_per_second }
 import ./space { Frame, Point, Vec, vec_of }
 
@@ -27,6 +27,7 @@ pub data Pulse { on: Beat, off: Seconds }
 pub data Source {
   at: Point? = none,
   path: Waypoints? = none,
+  spin: Spin? = none,
   carry: Share = 1.0,
   radius: Radius = 0.0,
   toward: Direction = [0.0, 1.0, 0.0],
@@ -160,11 +161,13 @@ fn Pulse.is_on(self, since_start: Int) -> Bool {
 
 fn Source.pose_at(self, tick: Tick, moment: Fraction) -> Pose {
   toward = vec_of(@toward)
-  if @path is some(path) {
+  hub = if @path is some(path) {
     Pose.on_path(path, toward, tick, moment)
   } else {
     Pose { at: vec_of(@at else panic("a source has a place or a path")), toward }
   }
+
+  if @spin is some(spin) { spin.whirl(hub, tick, moment) } else { hub }
 }
 
 // Most sparks are small, and a few large ones burn brighter and longer, and fall faster.

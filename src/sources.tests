@@ -1,5 +1,6 @@
+import math { tau }
 import ./motion { Waypoint }
-import ./movers { any_path }
+import ./movers { any_path, any_spin }
 import ./space { vec }
 
 const torch = Source { at: [1.0, 2.0, 3.0], rate: 3000.0 }
@@ -197,5 +198,40 @@ test "a spark is a still source's, moved to its moment on the path, with its sha
       expect (spark.velocity - velocity - start.velocity * carry).length() < 1e-9
       expect Spark { ..spark, position, velocity } == unmoved[i]
     }
+  }
+}
+
+test "a spark's place, aim and velocity are all those of one moment, by the scene's clock" (
+  seed: u32,
+  carry: Share,
+) {
+  // It corkscrews along x, and points away from its axis.
+  drill = Source {
+    ..bullet,
+    spin: Spin { arm: [0.0, 1.5, 0.0], axis: [1.0, 0.0, 0.0], turns: 100.0 },
+    carry,
+    speed: 10.0,
+    rate: 5000.0,
+    start: 0.013,
+    pulse: Pulse { on: 0.004, off: 0.003 },
+  }
+
+  sparks = List.filled_by(27, tick => born_at([drill], seed, tick)).flat_map(born => born)
+  expect sparks.size == 40
+  for spark in sparks {
+    angle = spark.position.x * tau / 10.0
+    (outward, ahead) = (vec(0.0, angle.cos(), -angle.sin()), vec(0.0, -angle.sin(), -angle.cos()))
+    expect (spark.position - vec(spark.position.x, 0.0, 0.0) - outward * 1.5001).length() < 1e-9
+    own = spark.velocity - (vec(1000.0, 0.0, 0.0) + ahead * 150.0 * tau) * carry
+    expect own.cross(outward).length() < 1e-9 and 4.0 < own.dot(outward) < 10.0
+  }
+}
+
+test "a late start and a pulse leave the sparks of any moving source as they were" (seed: u32) {
+  var rng = random.new(seed)
+  steady = Source { path: any_path(edit rng), spin: any_spin(edit rng), rate: 2500.0 }
+  late = Source { ..steady, start: 0.003, pulse: Pulse { on: 0.002, off: 0.005 } }
+  for tick in [3, 4, 10, 11, 17] {
+    expect born_at([late], seed, tick) == born_at([steady], seed, tick)
   }
 }
