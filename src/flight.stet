@@ -69,6 +69,13 @@ fn lifted_clear(spark: Spark, obstacles: Obstacles) -> Spark {
   claim identical(result, Spark { ..spark, position: result.position })
   claim obstacles.holds(spark.position) or identical(result, spark)
 
+  // A head start never buries a spark that's born in the open or on a surface.
+  claim if not is_buried(spark.position - spark.head_start, obstacles) {
+    not obstacles.holds(result.position) or any point: Vec {
+      obstacles.free_point_beside(point) is some(free) and identical(result.position, free)
+    }
+  }
+
   position = free_point_at(spark.position, obstacles)
     else free_point_at(spark.position - spark.head_start, obstacles)
     else spark.position
@@ -78,6 +85,10 @@ fn lifted_clear(spark: Spark, obstacles: Obstacles) -> Spark {
 // Returns this point, or one just beside it if it's on a surface, or none if it's buried.
 fn free_point_at(point: Vec, obstacles: Obstacles) -> Vec? {
   if obstacles.holds(point) { obstacles.free_point_beside(point) } else { point }
+}
+
+spec fn is_buried(point: Vec, obstacles: Obstacles) -> Bool {
+  obstacles.holds(point) and obstacles.free_point_beside(point) is none
 }
 
 spec fn is_one_trail(steps: [Step], spark: Spark) -> Bool {

@@ -42,6 +42,15 @@ fn velocity_between(from: Waypoint, to: Waypoint) -> Vec {
 
 // Times are whole ticks, so all of a tick is on one stretch of the path.
 pub fn Pose.on_path(path: Waypoints, toward: Vec, tick: Tick, moment: Fraction) -> Pose {
+  claim identical(result.toward, toward)
+  claim if tick < path[0].time.units { rests_at(result, path[0]) }
+  claim if tick >= path[path.size - 1].time.units { rests_at(result, path[path.size - 1]) }
+  claim every end in 1..path.size {
+    if path[end - 1].time.units <= tick < path[end].time.units {
+      is_on_stretch(result, path[end - 1], path[end], tick, moment)
+    }
+  }
+
   next = path.partition_point(point => point.time.units <= tick)
   if next == 0 { return Pose { at: vec_of(path[0].at), toward } }
   from = path[next - 1]
@@ -49,6 +58,23 @@ pub fn Pose.on_path(path: Waypoints, toward: Vec, tick: Tick, moment: Fraction) 
   velocity = velocity_between(from, to)
   seconds = (F64(tick - from.time.units) + moment) * tick_seconds
   Pose { at: vec_of(from.at) + velocity * seconds, toward, velocity }
+}
+
+spec fn rests_at(pose: Pose, point: Waypoint) -> Bool {
+  identical(pose.at, vec_of(point.at)) and identical(pose.velocity, space.zero)
+}
+
+spec fn is_on_stretch(
+  pose: Pose,
+  from: Waypoint,
+  to: Waypoint,
+  tick: Tick,
+  moment: Fraction,
+) -> Bool {
+  duration = F64(to.time.units - from.time.units) * 0.001
+  elapsed = (F64(tick - from.time.units) + moment) * 0.001
+  identical(pose.velocity, (vec_of(to.at) - vec_of(from.at)) / duration)
+    and identical(pose.at, vec_of(from.at) + pose.velocity * elapsed)
 }
 
 // Returns the pose at the arm's tip, given the one at its foot.

@@ -109,7 +109,18 @@ fn Source.sparks_at(self, seed: Int, index: Int, tick: Tick) -> List<Spark> {
     result.size == (@rate * 0.001 + first_draw(stream_of(seed, index, tick))).to_int()
   }
 
-  if not @is_running(tick) { return [] }
+  // Each spark is thrown from the source's pose at some moment of this very tick.
+  claim every spark in result {
+    any moment: Fraction {
+      any stream: random.Rng { is_thrown(spark, self, tick, @pose_at(tick, moment), stream) }
+    }
+  }
+
+  if @is_running(tick) { @running_sparks(seed, index, tick) } else { [] }
+}
+
+// This reads nothing about when the source runs, so a pulse can't change the sparks of a beat.
+fn Source.running_sparks(self, seed: Int, index: Int, tick: Tick) -> List<Spark> {
   var rng = stream_of(seed, index, tick)
   count = (@rate * shutter.tick_seconds + rng.float()).to_int() else panic("rates are finite")
   if count == 0 { return [] }
@@ -119,6 +130,38 @@ fn Source.sparks_at(self, seed: Int, index: Int, tick: Tick) -> List<Spark> {
   }
 
   born
+}
+
+// In a beat, a source gives exactly the sparks that it would without its pulse. A rest has none.
+pub proof fn beats_keep_their_sparks(source: Source, seed: Int, index: Int, tick: Tick) {
+  claim if rests_at(source, tick) {
+    source.sparks_at(seed, index, tick).is_empty()
+  } else {
+    identical(
+      source.sparks_at(seed, index, tick),
+      Source { ..source, pulse: none }.sparks_at(seed, index, tick),
+    )
+  }
+}
+
+// Path and spin keep the scene's clock, whenever the source runs.
+pub proof fn motion_ignores_timing(source: Source, tick: Tick, moment: Fraction) {
+  claim identical(
+    source.pose_at(tick, moment),
+    Source { ..source, start: 0, stop: none, pulse: none }.pose_at(tick, moment),
+  )
+}
+
+spec fn is_thrown(
+  spark: Spark,
+  source: Source,
+  tick: Tick,
+  pose: Pose,
+  stream: random.Rng,
+) -> Bool {
+  var rng = stream
+  thrown = source.emit(tick, pose, edit rng)
+  identical(spark, thrown)
 }
 
 spec fn first_draw(stream: random.Rng) -> F64 {
