@@ -1,7 +1,7 @@
 # Notes
 
 ## Open questions
-None.
+- **Should a spark strike a sliver that's under 0.1 mm thick, if its source lies on it?** Here a spark starts 0.1 mm along its aim, which can put it past a needle's tip or the last 0.1 mm of an edge. It isn't lost, so it's left as it was. Making it strike would change the counts of scenes that have one.
 
 ## Rules that must always hold
 1. A spark adds light only while the shutter is open.
@@ -29,7 +29,7 @@ None.
 - A fraction of a count is counted by chance, in the same way on every run, so a faint, distant and very blurred spark keeps its light and color, and looks grainy.
 - Sparks don't light the solids. Only lamps and the sky do, and they're always on. Solids cast no shadows in the haze, and don't deflect the wind.
 - A spark that starts inside a solid is never seen. One that's within about 0.01 mm of the surface is on it, and is moved that far to clear it.
-- A spark starts 0.1 mm along its aim, unless that would bury it, and then it starts where it was born. This goes spark by spark, so a source whose `radius` reaches into a solid still loses the sparks that are born inside.
+- A spark starts 0.1 mm along its aim, unless that would bury it, and then it starts where it was born. This goes spark by spark, so a source whose `radius` reaches into a solid loses only the sparks that are born inside.
 - A source that moves has the same sparks, with the same sizes, lives and heats, as it would if it stood still.
 - An `axis` may have any length but 0. A spin's speed comes from the part of its arm that's at right angles to the axis. Exactly 1000 m/s is allowed, and a path and a spin together may go faster.
 - A spark isn't seen in a millisecond in which it's ever less than a centimeter in front of the lens.
