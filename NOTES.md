@@ -1,13 +1,13 @@
 # Notes
 
 ## Open questions
-- **Should a spark strike a sliver that's under 0.1 mm thick, if its source lies on it?** Here a spark starts 0.1 mm along its aim, which can put it past a needle's tip or the last 0.1 mm of an edge. It isn't lost, so it's left as it was. Making it strike would change the counts of scenes that have one.
+- **Should `--stops` be able to burn out more pixels than `burn` allows?** Dividing white can do that, and rule 4 forbids it. Here rule 4 wins: white goes no lower than the least that keeps to `burn`. So a picture that's already at its share, as the campfire sample is, gets no brighter until `--burn` is raised too.
 
 ## Rules that must always hold
 1. A spark adds light only while the shutter is open.
 2. A spark adds no light along a line that a solid blocks.
 3. Two back-to-back exposures add up to exactly the raw counts of one long one, wherever the cut falls in a stroke, a turn or a beat.
-4. The photograph never has more burned-out pixels than I allowed.
+4. The photograph never has more burned-out pixels than I allowed, whatever `--stops` is.
 5. A spark never passes through a solid, and never gets hotter, also when it slides into a corner.
 6. The same scene always gives the same photograph, and the same sparks wherever I put the camera.
 7. A sliding spark slows only as friction, gravity, the air or something in its way slows it.
@@ -21,15 +21,19 @@
 15. Each spark takes its source's place, aim and velocity at a moment of its own, anywhere in its millisecond with equal chance.
 16. Path and spin keep the scene's clock, whatever the `start`, the pulse or the shutter.
 17. A spark that a source on a surface aims into it strikes it, and isn't lost.
+18. Turning `--stops` up never makes any pixel darker.
+19. `develop` gives exactly the photograph that `shoot` does, for the same counts and the same options.
 
 ## Other rules that a user would notice
 - Time starts at 0 with no sparks in the air. To photograph a fire that's already burning, open the shutter later.
-- The exposure is never so bright that the average pixel passes a thirtieth of white, or the typical highlight passes twice white.
+- The exposure that the command chooses is never so bright that the average pixel passes a thirtieth of white, or the typical highlight passes twice white. `--stops` may brighten it past both.
+- `--stops N` divides the chosen white by 2 to the power N, exactly, and rounds up. It darkens no further than a white of 2^60, the most that the sensor counts. As without it, white is one more than that if pixels at 2^60 may not burn.
 - The glow only moves light, and is reflected at the picture's edges. The raw counts have none, and there a ray's light reaches only the pixels next to where it lands.
 - A fraction of a count is counted by chance, in the same way on every run, so a faint, distant and very blurred spark keeps its light and color, and looks grainy.
 - Sparks don't light the solids. Only lamps and the sky do, and they're always on. Solids cast no shadows in the haze, and don't deflect the wind.
 - A spark that starts inside a solid is never seen. One that's within about 0.01 mm of the surface is on it, and is moved that far to clear it.
 - A spark starts 0.1 mm along its aim, unless that would bury it, and then it starts where it was born. This goes spark by spark, so a source whose `radius` reaches into a solid loses only the sparks that are born inside.
+- A limit: a spark doesn't strike a sliver that's under 0.1 mm thick if its source lies on it, since it can start past a needle's tip or the last 0.1 mm of an edge. It isn't lost.
 - A source that moves has the same sparks, with the same sizes, lives and heats, as it would if it stood still.
 - An `axis` may have any length but 0. A spin's speed comes from the part of its arm that's at right angles to the axis. Exactly 1000 m/s is allowed, and a path and a spin together may go faster.
 - A spark isn't seen in a millisecond in which it's ever less than a centimeter in front of the lens.
