@@ -1,8 +1,11 @@
 // Chooses the exposure, as a white point: the least count that burns a pixel out.
+import big
 import ./sensor { Counts }
 
 pub type Thousandths = Decimal(3)
 pub type Percent = Thousandths where 0 <= it <= 100, "must be 0 to 100"
+pub type Hundredths = Decimal(2)
+pub type Stops = Hundredths where -8 <= it <= 8, "must be -8 to 8"
 pub type White = Int where 1 <= it <= (1 << 60) + 1
 
 pub const usual_burn: Percent = 0.5
@@ -27,6 +30,30 @@ pub fn white_point(light: [Counts], burn: Percent) -> White {
     or not is_within(light.count(counts => reaches(counts, result - 1)), light.size, burn)
 
   protect_highlights(light, night_white(light), allowed_pixels(light.size, burn))
+}
+
+// Returns the white point that the exposure dial gives. It too burns at most `burn` percent.
+pub fn dialed_white(light: [Counts], burn: Percent, stops: Stops) -> White {
+  wanted = divided(white_point(light, burn), stops)
+  protect_highlights(light, wanted, allowed_pixels(light.size, burn))
+}
+
+// Returns white / 2^stops, rounded up, or the most that the sensor can count if that's less.
+fn divided(white: White, stops: Stops) -> White {
+  var too_low = 0, enough: White = 1 << 60
+  while too_low + 1 < enough {
+    middle = too_low + (enough - too_low) / 2
+    if is_enough(middle, white, stops) { enough = middle } else { too_low = middle }
+  }
+
+  enough
+}
+
+// Tests whether count * 2^stops >= white. A float has too few digits for that, so both sides are
+// raised by 8 stops and then to the power 100, which makes them whole numbers.
+fn is_enough(count: Int, white: White, stops: Stops) -> Bool {
+  raised = big.Integer.from_int(count).pow(100).shl(800 + stops.units)
+  raised.compare(big.Integer.from_int(white).pow(100).shl(800)) >= 0
 }
 
 fn allowed_pixels(pixels: Size, burn: Percent) -> Size { Int(i128(pixels) * burn.units / 100_000) }

@@ -32,3 +32,48 @@ test "the search agrees with sorting the pixels" (reds: List<u32>, allowed: u8) 
   expected = Int(reds.sorted().reversed().get(allowed) else 0) + 1
   expect protect_highlights(reds.map(red => Counts { red }), 1, allowed) == expected
 }
+
+test "each stop halves white, and a fraction of a count is rounded up" {
+  expect divided(1000, 2) == 250 and divided(1001, 2) == 251
+  expect divided(1000, -1.5) == 2829
+  expect divided(1000, -8) == 256_000 and divided(1000, 8) == 4
+  expect divided(1, 8) == 1 and divided(1, -0.01) == 2
+}
+
+test "whole stops are exact for any white" (white: White) {
+  whole = each(0..=8)
+  expect divided(white, Hundredths.units(100 * whole)) == min(white.ceil_div(1 << whole), 1 << 60)
+  expect divided(white, Hundredths.units(-100 * whole)) == min(i128(white) << whole, 1 << 60)
+}
+
+test "any stops agree with a float, as far as its digits go" (white: White, stops: Stops) {
+  exact = min(F64(white) / F64(2).pow(F64(stops.units) / 100.0), F64(1 << 60))
+  expect exact * (1.0 - 1e-14) <= F64(divided(white, stops)) < exact * (1.0 + 1e-14) + 1.0
+}
+
+// These were worked out to 60 digits.
+test "a fraction of a stop is exact where a float isn't" {
+  expect divided(1 << 60, 0.5) == 815_238_614_083_298_889
+  expect divided((1 << 52) + 1, -7.99) == 1_144_957_694_053_036_001
+}
+
+test "the dial may brighten a picture until it isn't night" {
+  expect dialed_white(List.filled(10, Counts { blue: 50 }), 0, 4) == 94
+}
+
+test "the dial stops where too many pixels would burn, and no sooner" {
+  light = night_with([700, 900, 800, 100])
+  expect dialed_white(light, 0.1, -1) == 1602
+  expect dialed_white(light, 0.1, each(0, 0.01, 8)) == 801
+
+  chosen = white_point(light, 0.3)
+  expect dialed_white(light, 0.3, 1) == chosen.ceil_div(2)
+  expect dialed_white(light, 0.3, 2) == 101
+  expect dialed_white(light, 0.4, 8) == 2
+}
+
+test "the dial darkens no further than the sensor counts, unless that would burn" {
+  expect dialed_white(night_with([1 << 59]), 0, -8) == 1 << 60
+  expect dialed_white(night_with([1 << 60]), 0.1, -8) == 1 << 60
+  expect dialed_white(night_with([1 << 60]), 0, each(-8, 0, 8)) == (1 << 60) + 1
+}
