@@ -5,7 +5,7 @@ import io
 import scan
 import system
 import ./exposure
-import ./meter { Percent }
+import ./meter { Percent, Stops }
 import ./photo
 import ./raw_file { RawFile }
 import ./scene { Aperture, Scene }
@@ -28,7 +28,8 @@ type Command =
 type Raws = List<cli.File> where it.size > 0
 
 data Metering {
-  burn: Percent?,  // the share of pixels that may burn out
+  burn: Percent?,    // the share of pixels that may burn out
+  stops: Stops = 0,  // from -8, darker, to 8, brighter as far as --burn allows
 }
 
 // Each of these overrides the scene's own setting.
@@ -43,7 +44,7 @@ data Dials {
 }
 
 Options is cli.Cli { out as "-o --out FILE", command as "COMMAND" }
-Metering is cli.Cli { burn as "--burn PERCENT" }
+Metering is cli.Cli { burn as "--burn PERCENT", stops as "--stops N" }
 
 Dials is cli.Cli {
   open as "--open SECONDS"
@@ -107,7 +108,7 @@ fn run(command: Command, out: Path?) {
     :shoot(file, dials, metering) => {
       setup = dials.applied_to(read_scene(file, out))
       raw = exposure.expose(setup.world(), setup.shutter())
-      write_photo(raw, metering.burn else setup.camera.burn, out)
+      write_photo(raw, metering.burn else setup.camera.burn, metering.stops, out)
     }
     :expose(file, dials) => {
       setup = dials.applied_to(read_scene(file, out))
@@ -117,7 +118,7 @@ fn run(command: Command, out: Path?) {
     :add(files) => write_raw(add_raws(files, out), out)
     :develop(file, metering) => {
       raw = read_raw(file, out)
-      write_photo(raw.sensor, metering.burn else raw.burn, out)
+      write_photo(raw.sensor, metering.burn else raw.burn, metering.stops, out)
     }
   }
 }
@@ -207,8 +208,8 @@ fn add_raws(files: Raws, out: Path?) -> RawFile {
 
 fn write_raw(raw: RawFile, out: Path?) { io.save_or_print(out, add => add(bytes.encode(raw))) }
 
-fn write_photo(raw: Sensor, burn: Percent, out: Path?) {
-  picture = photo.develop(raw, burn)
+fn write_photo(raw: Sensor, burn: Percent, stops: Stops, out: Path?) {
+  picture = photo.develop(raw, burn, stops)
   io.save_or_print(out, add => add(picture.ppm()))
   burned = "{picture.burned_pixels()} of {picture.pixels.size} pixels burned out"
   io.print_error("white is {picture.white} counts, and {burned}")

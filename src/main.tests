@@ -405,3 +405,88 @@ test "a spin that makes no sense is refused" with scenarios {
   )
   with_tool(() => expect_refusal(`"at": [0, 0, 0], "spin": ` + spin, ".spin{place}", reason))
 }
+
+const dusk = `"sky": {"horizon": [0.1, 0.2, 0.4], "zenith": [0.1, 0.2, 0.4]}, `
+  + `"solids": [{"shape": "ground"}]`
+
+// Saves case.json, a scene of 100 by 100 pixels with these parts.
+fn write_case(parts: Str) {
+  camera = "{along_z}, \"width\": 100, \"height\": 100, \"shutter\": 1"
+  write_file("case.json", "\{\"camera\": \{{camera}}, {parts}}")
+}
+
+// Returns the levels of the photograph that the command saves.
+fn expect_metered(command: Str, white: Int, burned: Int) -> List<u8> {
+  stderr = "white is {white} counts, and {burned} of 10000 pixels burned out\n"
+  expect run_command("{command} -o case.ppm") == CommandResult { stderr }
+  picture = read_file_bytes("case.ppm") else panic("it was saved")
+  expect picture.starts_with("P6\n100 100\n255\n") and picture.size == 15 + 30_000
+  copy picture[15..]
+}
+
+test "stops brighten and darken a sky, and 0 leaves it as it is" with scenarios {
+  with_tool(() => {
+    write_case(dusk)
+    usual = expect_metered("shoot case.json", 3_561_172_328, 0)
+    expect expect_metered("shoot case.json --stops 0", 3_561_172_328, 0) == usual
+    bright = expect_metered("shoot case.json --stops 2", 890_293_082, 0)
+    _ = output_of("expose case.json", "raw")
+    dim = expect_metered("develop raw --stops -1.5", 10_072_516_409, 0)
+    for channel in 0..3 { expect dim[channel] < usual[channel] < bright[channel] }
+  })
+}
+
+test "an ember is brightened by a third of a stop" with scenarios {
+  ember = pinpoint(`"at": [0, 1, 0]`)
+  with_tool(() => {
+    write_case("\"sources\": [{ember}]")
+    _ = expect_metered("shoot case.json --stops 0.33", 8_212_206_573, 4)
+  })
+}
+
+test "a fountain that burns its whole share can be darkened, but not brightened" with scenarios {
+  fountain = `{"at": [0, 0.2, 0], "speed": 6, "fall_speed": 6}`
+  (stops, white, burned) = each(("-1", 27_024_671_896, 19), ("1", 13_512_335_948, 50))
+  with_tool(() => {
+    write_case("\"sources\": [{fountain}], \"solids\": [{level_ground}]")
+    _ = expect_metered("shoot case.json --stops {stops}", white, burned)
+  })
+}
+
+test "raw counts develop as they're shot, at any stops and within their share" with scenarios {
+  stops = each("-8", "-0.01", "1.25", "8")
+  with_tool(() => {
+    write_file("loose.json", scene_that_allows(2))
+    _ = output_of("expose loose.json", "raw")
+    for (option, allowed) in [("", 4), ("--burn 0", 0), ("--burn 5", 10)] {
+      picture = output_of("develop raw --stops {stops} {option}")
+      expect picture == output_of("shoot loose.json --stops {stops} {option}")
+      expect burned_in(picture) <= allowed
+    }
+  })
+}
+
+fn expect_wrong_stops(command: Str) {
+  outcome = run_command("{command} -o wrong")
+  expect outcome.exit_code == 2 and outcome.stdout == "" and outcome.stderr.contains("--stops")
+  expect read_file_bytes("wrong") is none
+}
+
+test "stops that are out of range, too fine or not a number are refused" with scenarios {
+  stops = each("-8.01", "8.01", "0.001", "-1.234", "99999999999999999999", "nan", "two", "1,5")
+  with_tool(() => {
+    _ = output_of("expose scene.json --shutter 0", "raw")
+    expect_wrong_stops("shoot scene.json --stops {stops}")
+    expect_wrong_stops("develop raw --stops {stops}")
+  })
+}
+
+test "only a photograph takes stops" with scenarios {
+  with_tool(() => {
+    _ = output_of("expose scene.json --shutter 0", "raw")
+    expect_wrong_stops("expose scene.json --stops 1")
+    expect_wrong_stops("add raw --stops 0")
+    write_file("kept.json", small_scene.replace(`"width"`, `"stops": 1, "width"`))
+    expect run_command("shoot kept.json").exit_code == 1
+  })
+}

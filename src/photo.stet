@@ -1,6 +1,6 @@
 // Develops raw counts into a picture.
 import ./halo
-import ./meter { Percent, White }
+import ./meter { Percent, Stops, White }
 import ./sensor { Count, Sensor, Side }
 
 // How strongly the highlights are compressed, as film's are, to leave room for the dull sparks.
@@ -16,13 +16,13 @@ pub spec fn Photo.keeps_to(self, burn: Percent) -> Bool {
   meter.is_within(@pixels.count(is_burned), @pixels.size, burn)
 }
 
-pub fn develop(raw: Sensor, burn: Percent) -> Photo {
+pub fn develop(raw: Sensor, burn: Percent, stops: Stops = 0) -> Photo {
   claim result.width == raw.width and result.height == raw.height
   claim result.pixels.size == raw.width * raw.height
   claim result.keeps_to(burn)
 
   light = halo.with_halos(raw)
-  white = meter.white_point(light, burn)
+  white = meter.dialed_white(light, burn, stops)
   pixels = light.map(counts => Pixel {
     red: level(counts.red, white),
     green: level(counts.green, white),

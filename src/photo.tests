@@ -12,10 +12,14 @@ test "more light is never darker" (a: Count, b: Count, white: White) {
   expect level(min(a, b), white) <= level(max(a, b), white)
 }
 
-test "no more than the allowed share burns out" (lights: List<(u8, u32, u16)>, burn: Percent) {
+test "no more than the allowed share burns out" (
+  lights: List<(u8, u32, u16)>,
+  burn: Percent,
+  stops: Stops,
+) {
   var raw = Sensor(64, 4)
   raw.collect(lights.map(((pixel, red, blue)) => Hit { pixel, counts: Counts { red, blue } }))
-  expect develop(raw, burn).burned_pixels() * 100_000 <= 256 * burn.units
+  expect develop(raw, burn, each(0, stops)).burned_pixels() * 100_000 <= 256 * burn.units
 }
 
 test "an even picture keeps its color, on film's curve and then sRGB's" {

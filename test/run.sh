@@ -24,6 +24,8 @@ burned() {
 [ "$(burned none.ppm)" -eq 0 ]
 "$PROGRAM" shoot scene.json --burn 0.1 -o some.ppm
 [ "$(burned some.ppm)" -eq 60 ]
+"$PROGRAM" shoot scene.json --burn 1 --stops 8 -o bright.ppm
+[ "$(burned bright.ppm)" -eq 600 ]
 
 "$PROGRAM" expose scene.json --shutter 1.234 -o first.raw
 "$PROGRAM" expose scene.json --open 1.234 --shutter 2.766 -o second.raw
@@ -32,3 +34,4 @@ burned() {
 cmp sum.raw long.raw
 "$PROGRAM" develop sum.raw -o developed.ppm
 cmp developed.ppm saved.ppm
+"$PROGRAM" develop sum.raw --burn 1 --stops 8 | cmp - bright.ppm
