@@ -6,6 +6,10 @@ import ./sensor { Count, Sensor, Side }
 // How strongly the highlights are compressed, as film's are, to leave room for the dull sparks.
 const shoulder = 3.0
 
+// The curve's rounding can dip by a level if a share grows by only a float's last digit, as it may
+// when the dial meets a limit. So each hundredth of a stop adds this much, which is past any dip.
+const nudge = 1e-14
+
 pub data Pixel { red: u8, green: u8, blue: u8 }
 
 pub data Photo { width: Side, height: Side, white: White, pixels: List<Pixel> }
@@ -24,20 +28,20 @@ pub fn develop(raw: Sensor, burn: Percent, stops: Stops = 0) -> Photo {
   light = halo.with_halos(raw)
   white = meter.dialed_white(light, burn, stops)
   pixels = light.map(counts => Pixel {
-    red: level(counts.red, white),
-    green: level(counts.green, white),
-    blue: level(counts.blue, white),
+    red: level(counts.red, white, stops),
+    green: level(counts.green, white, stops),
+    blue: level(counts.blue, white, stops),
   })
 
   Photo { width: raw.width, height: raw.height, white, pixels }
 }
 
 // 255 is kept for counts that reach white, so rounding never burns a pixel that the meter saved.
-fn level(count: Count, white: White) -> u8 {
+fn level(count: Count, white: White, stops: Stops = 0) -> u8 {
   claim (result == 255) == (count >= white)
 
   if count >= white { return 255 }
-  share = F64(count) / F64(white)
+  share = F64(count) / F64(white) * (1.0 + nudge * F64(stops.units))
   compressed = share * (1.0 + shoulder) / (1.0 + shoulder * share)
   u8((to_srgb(compressed) * 255.0).round().to_int_clamped(0, 254))
 }

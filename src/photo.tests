@@ -42,3 +42,56 @@ test "a PPM file has a header and then three bytes for each pixel" {
   expect photo.ppm() == concat(["P6\n2 1\n255\n", [1, 2, 3, 255, 0, 9]])
   expect photo.burned_pixels() == 1
 }
+
+fn expect_no_darker(after: Photo, before: Photo) {
+  for at, was in before.pixels {
+    now = after.pixels[at]
+    expect now.red >= was.red and now.green >= was.green and now.blue >= was.blue
+  }
+}
+
+test "turning the dial up never makes a pixel darker" (
+  lights: [(Count, u32, u8); 12],
+  burn: Percent,
+  a: Stops,
+  b: Stops,
+) {
+  has_glare = each(false, true)
+  rates = lights.map(((red, green, blue)) => {
+    Counts { red: if has_glare { red } else { 0 }, green, blue }
+  })
+
+  raw = Sensor.steady(4, 3, rates, Shutter(0, 1))
+  expect_no_darker(develop(raw, burn, max(a, b)), develop(raw, burn, min(a, b)))
+}
+
+// The greens are around a place where the curve's rounding dips from level 230 to 229.
+test "nor does it when white moves by only a float's last digit" {
+  var raw = Sensor(1000, 1)
+  raw.collect([Hit { pixel: 0, counts: Counts { red: (1 << 60) - 128 } }])
+  for pixel in 1..=32 {
+    green = 554_307_606_394_140_288 + 64 * (pixel - 16)
+    raw.collect([Hit { pixel, counts: Counts { green } }])
+  }
+
+  (before, after) = (develop(raw, 0, -0.01), develop(raw, 0, 0))
+  expect before.white == 1 << 60 and after.white == (1 << 60) - 127
+  expect_no_darker(after, before)
+}
+
+test "a hundredth of a stop gets past any dip in the curve, at every level" {
+  (top, white) = (each(1..=254), 1 << 60)
+  var below = 0, edge = white
+  while below + 1 < edge {
+    middle = (below + edge) / 2
+    if level(middle, white) >= top { edge = middle } else { below = middle }
+  }
+
+  counts = List.filled_by(65, at => edge + (at - 32) * (edge >> 53))
+  for at, count in counts {
+    for more in counts[at..] {
+      expect level(count, white, -0.01) <= level(more, white)
+      expect level(count, white) <= level(more, white, 0.01)
+    }
+  }
+}
