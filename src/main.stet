@@ -83,6 +83,24 @@ fn run(command: Command, out: Path?) {
     }
   }
 
+  // Both commands develop their counts in the same way, with the user's share and stops.
+  claim before photo.develop(counts, burn, stops) {
+    match command {
+      :shoot(_, _, metering) => stops == metering.stops
+        and last read_scene returned setup
+        and burn == (metering.burn else setup.camera.burn)
+        and last exposure.expose returned counted
+        and identical(counts, counted)
+      :develop(_, metering) => stops == metering.stops
+        and last read_raw returned saved
+        and burn == (metering.burn else saved.burn)
+        and identical(counts, saved.sensor)
+      :expose(_, _) | :add(_) => false
+    }
+  }
+
+  claim before photo.Photo.ppm(picture) { last photo.develop returned made and picture == made }
+
   // What's exposed is the scene with the options, for just the time that the user asked for.
   claim before exposure.expose(world, times) {
     command is :shoot(_, dials, _) | :expose(_, dials)

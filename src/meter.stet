@@ -1,4 +1,6 @@
 // Chooses the exposure, as a white point: the least count that burns a pixel out.
+part proofs/meter
+
 import big
 import ./sensor { Counts }
 
@@ -21,6 +23,12 @@ pub spec fn is_within(part: Int, whole: Int, burn: Percent) -> Bool {
   part * 100_000 <= whole * burn.units  // A percent has 1000 units.
 }
 
+// Whether count * 2^stops >= white, with both sides raised by 8 stops and then to the power 100.
+spec fn covers(count: Int, white: Int, stops: Stops) -> Bool {
+  big.power(count, 100) * big.power(2, 800 + stops.units)
+    >= big.power(white, 100) * big.power(2, 800)
+}
+
 // Returns the brightest exposure that keeps the night dark and burns at most `burn` percent.
 pub fn white_point(light: [Counts], burn: Percent) -> White {
   claim is_within(light.count(counts => reaches(counts, result)), light.size, burn)
@@ -34,24 +42,59 @@ pub fn white_point(light: [Counts], burn: Percent) -> White {
 
 // Returns the white point that the exposure dial gives. It too burns at most `burn` percent.
 pub fn dialed_white(light: [Counts], burn: Percent, stops: Stops) -> White {
+  claim is_within(light.count(counts => reaches(counts, result)), light.size, burn)
+  claim if stops == 0 { result == white_point(light, burn) }
+
+  // Only the highlights hold the dial back, and no more than they have to.
+  claim result >= divided(white_point(light, burn), stops)
+  claim result == divided(white_point(light, burn), stops)
+    or not is_within(light.count(counts => reaches(counts, result - 1)), light.size, burn)
+
   wanted = divided(white_point(light, burn), stops)
   protect_highlights(light, wanted, allowed_pixels(light.size, burn))
 }
 
+pub proof fn dialing_up_never_raises_white(
+  light: [Counts],
+  burn: Percent,
+  low: Stops,
+  high: Stops,
+) {
+  require low <= high
+
+  claim dialed_white(light, burn, high) <= dialed_white(light, burn, low)
+
+  white = white_point(light, burn)
+  (darker, brighter) = (divided(white, low), divided(white, high))
+  if darker < brighter { more_still_covers(darker, brighter - 1, white, low, high) }
+  prove brighter <= darker
+}
+
 // Returns white / 2^stops, rounded up, or the most that the sensor can count if that's less.
 fn divided(white: White, stops: Stops) -> White {
+  claim result <= 1 << 60
+  claim result == 1 << 60 or covers(result, white, stops)
+  claim not covers(result - 1, white, stops)
+  claim if stops == 0 { result == min(white, 1 << 60) }
+
   var too_low = 0, enough: White = 1 << 60
   while too_low + 1 < enough {
+    invariant 0 <= too_low < enough <= 1 << 60 and not covers(too_low, white, stops)
+    invariant enough == 1 << 60 or covers(enough, white, stops)
+
     middle = too_low + (enough - too_low) / 2
     if is_enough(middle, white, stops) { enough = middle } else { too_low = middle }
   }
 
+  proof no_stops_just_compare(too_low, white)
+  proof no_stops_just_compare(enough, white)
   enough
 }
 
-// Tests whether count * 2^stops >= white. A float has too few digits for that, so both sides are
-// raised by 8 stops and then to the power 100, which makes them whole numbers.
+// A float has too few digits for this, so it compares whole numbers.
 fn is_enough(count: Int, white: White, stops: Stops) -> Bool {
+  claim result == covers(count, white, stops)
+
   raised = big.Integer.from_int(count).pow(100).shl(800 + stops.units)
   raised.compare(big.Integer.from_int(white).pow(100).shl(800)) >= 0
 }
@@ -79,7 +122,7 @@ fn typical_highlight(light: [Counts]) -> F64 {
 
 // Raises the white point from `wanted` by as little as leaves at most `allowed` pixels burned.
 fn protect_highlights(light: [Counts], wanted: White, allowed: Size) -> White {
-  claim burned(light, result) <= allowed
+  claim result >= wanted and burned(light, result) <= allowed
   claim result == wanted or burned(light, result - 1) > allowed
 
   if burned(light, wanted) <= allowed { return wanted }

@@ -24,6 +24,7 @@ pub fn develop(raw: Sensor, burn: Percent, stops: Stops = 0) -> Photo {
   claim result.width == raw.width and result.height == raw.height
   claim result.pixels.size == raw.width * raw.height
   claim result.keeps_to(burn)
+  claim result.white == meter.dialed_white(halo.with_halos(raw), burn, stops)
 
   light = halo.with_halos(raw)
   white = meter.dialed_white(light, burn, stops)
