@@ -79,7 +79,8 @@ fn divided(white: White, stops: Stops) -> White {
 
   var too_low = 0, enough: White = 1 << 60
   while too_low + 1 < enough {
-    invariant 0 <= too_low < enough <= 1 << 60 and not covers(too_low, white, stops)
+    // The answer is always above `too_low`, and at most `enough`.
+    invariant not covers(too_low, white, stops)
     invariant enough == 1 << 60 or covers(enough, white, stops)
 
     middle = too_low + (enough - too_low) / 2

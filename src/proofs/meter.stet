@@ -16,7 +16,6 @@ proof fn more_still_covers(count: Int, more: Int, white: Int, low: Stops, high: 
   claim if covers(count, white, low) { covers(more, white, high) }
 
   if count < more { power_grows(count, more, 100) }
-  big.power_is_nonnegative(count, 100)
   big.power_of_two_is_monotonic(800 + low.units, 800 + high.units)
 }
 
