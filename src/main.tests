@@ -490,3 +490,60 @@ test "only a photograph takes stops" with scenarios {
     expect run_command("shoot kept.json").exit_code == 1
   })
 }
+
+// A plate 2 cm before the lens, with a hole 3 cm square.
+const holed_plate =
+  `{"shape": "beam", "from": [-1, 0, -3.98], "to": [-0.015, 0, -3.98], "width": 0.002, "depth": 2},`
+    + `{"shape": "beam", "from": [0.015, 0, -3.98], "to": [1, 0, -3.98], "width": 0.002, "depth": 2},`
+    + `{"shape": "beam", "from": [0, -1, -3.98], "to": [0, -0.015, -3.98], "width": 2, "depth": 0.002},`
+    + `{"shape": "beam", "from": [0, 0.015, -3.98], "to": [0, 1, -3.98], "width": 2, "depth": 0.002}`
+
+const wide_open = `"at": [0, 0, -4], "look_at": [0, 0, 0], "aperture": 0.14`
+
+// Saves case.json, a scene of 100 by 100 pixels with this camera, this light and these solids.
+fn write_view(camera: Str, light: Str, solids: Str) {
+  dials = `"width": 100, "height": 100, "shutter": 1`
+  write_file("case.json", "\{\"camera\": \{{camera}, {dials}}, {light}, \"solids\": [{solids}]}")
+}
+
+fn expect_to_say(command: Str, words: Str) {
+  outcome = run_command(command)
+  expect outcome.exit_code == 0 and outcome.stdout == "" and outcome.stderr.contains(words)
+}
+
+// Returns the sum of the red counts in case.json's exposure.
+fn red_light(options: Str = "") -> F64 {
+  raw = bytes.try_decode<RawFile>(output_of("expose case.json {options}")) else panic("it's whole")
+  F64(raw.sensor.pixels.sum(counts => counts.red))
+}
+
+const embers =
+  `"sources": [{"at": [0, 0, 0], "speed": 0.2, "fall_speed": 0.2, "split": 0, "life": 0.5}]`
+
+test "sharp embers are seen through a hole that's smaller than the lens" with scenarios {
+  with_tool(() => {
+    write_view(wide_open + `, "burn": 0.01`, embers, holed_plate)
+    expect_to_say("shoot case.json -o case.ppm", "and 1 of 10000 pixels")
+  })
+}
+
+test "a hole or a ball before the lens passes its share of the embers' light" with scenarios {
+  (solids, options, share): (Text, Text, F64) = each(
+    (holed_plate, "", 0.058),
+    (holed_plate, "--aperture 0.07", 0.23),
+    (`{"shape": "ball", "at": [0, 0, -3.9], "radius": 0.025}`, "", 0.87),
+  )
+  with_tool(() => {
+    write_view(wide_open, embers, "")
+    whole = red_light(options)
+    write_view(wide_open, embers, solids)
+    expect (red_light(options) / whole).is_near(share, min(share, 1.0 - share) / 10.0)
+  })
+}
+
+test "the sky is seen through a hole that's smaller than the lens" with scenarios {
+  with_tool(() => {
+    write_view(wide_open + `, "view": 10`, `"sky": {"horizon": [0.15, 0.3, 0.6]}`, holed_plate)
+    expect_to_say("shoot case.json -o case.ppm", "white is 2")
+  })
+}
