@@ -3,9 +3,11 @@ import ./geometry { any_scale }
 import ./movers { any_path, any_spin }
 import ./obstacles { Obstacles }
 import ./scene { Scene }
+import ./screens { any_screen }
 import ./solids { Solid }
 import ./space { Point }
 import ./air
+import ./lens
 import ./lighting
 
 type EarlyTick = Int where 0 <= it <= 300
@@ -241,4 +243,47 @@ test "a dull or distant spark adds light in each millisecond until it goes out" 
   for tick in 0..=20 {
     expect (between(world, tick, tick + 1) != Sensor(24, 16)) == (tick < dies)
   }
+}
+
+// Its lens is the one that the screens are made for, and its picture is one block of 20 by 20.
+const behind_a_screen = scene.Camera {
+  at: [0.0, 0.0, 0.0],
+  look_at: [0.0, 0.0, 1000.0],
+  view: 1.0,
+  width: 20,
+  height: 20,
+  aperture: 2.0,
+}
+
+fn red_light(setup: Scene) -> F64 {
+  F64(between(setup.world(), 0, 1000).pixels.sum(counts => counts.red))
+}
+
+fn expect_the_clear_share(setup: Scene, edit rng: random.Rng) {
+  screen = any_screen(edit rng)
+  passed = red_light(Scene { ..setup, solids: screen.solids }) / red_light(setup)
+  expect 0.9 < passed / screen.share < 1.1
+}
+
+// Sparks that hang still are the hardest case, since they land on the same pixels in every tick.
+test "whatever part of the lens is clear, sparks pass that share, in focus or out" (seed: u32) {
+  var rng = random.new(seed)
+  blur = [0.0, 3.0 * rng.float(), 3.001, 3.0 + 4.0 * rng.float()][rng.below(4)]
+  depth = 1.0 / (0.001 + blur / lens.focal_pixels(20, 1.0))
+  still = sources.Source {
+    at: [rng.float() * 0.001 * depth, rng.float() * 0.001 * depth, depth],
+    speed: 0.0,
+    rate: 1000.0,
+    life: 0.001,
+    brightness: 1000.0,
+    split: 0.0,
+  }
+
+  expect_the_clear_share(Scene { seed, camera: behind_a_screen, sources: [still] }, edit rng)
+}
+
+test "whatever part of the lens is clear, a block of sky passes that share" (seed: u32) {
+  var rng = random.new(seed)
+  sky = lighting.Sky { horizon: [1.0, 1.0, 1.0] }
+  expect_the_clear_share(Scene { camera: behind_a_screen, sky }, edit rng)
 }
