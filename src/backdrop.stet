@@ -1,5 +1,4 @@
 // Photographs the steady light through the same lens as the sparks, so that silhouettes blur too.
-import math { tau }
 import parallel
 import random
 import vectors { vec2 }
@@ -41,7 +40,7 @@ fn average(world: World, pixel: Int, rays: Int) -> Vec {
   corner = vec2(F64(pixel % lens.width), F64(pixel / lens.width))
   var rng = random.stream(rays, pixel), total = space.zero
   var within: Place = vec2(rng.float(), rng.float())
-  for aperture in Spiral(rays, rng.float() * tau) {
+  for aperture in Spiral(rays, edit rng) {
     within = (within + stride).map(part => part - part.floor())
     direction = lens.sight(corner + within, aperture)
     total += world.lighting.seen(lens.point_on(aperture), direction, world.obstacles)

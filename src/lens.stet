@@ -1,5 +1,7 @@
 // A thin lens. A point off the plane of focus is seen in a different place from each part of the
 // aperture, and so spreads into a disk.
+import math { tau }
+import random
 import vectors
 import ./sensor { Side }
 import ./space { Frame, Vec, vec }
@@ -46,14 +48,16 @@ pub fn Lens.sight(self, place: Place, aperture: Place) -> Vec {
   @frame.to_world(vec(across, upward, 1.0)).normalize_or_zero()
 }
 
-// Points that cover the aperture evenly, as a sunflower's seeds cover its head.
-pub type Spiral { count: Int, done: Int, heading: Place }
+// Points that cover the aperture evenly, as a sunflower's seeds cover its head. It's cut into rings
+// of equal area, and each has one point, which is as likely to be anywhere in it. So however few
+// the points are, every part of the lens gets its share of them in the long run.
+pub type Spiral { count: Int, done: Int, heading: Place, across_ring: F64 }
 
 const golden_turn = vectors.vec2(-0.7373688780783197, 0.6754902942615238)
 
-// `turn` rotates the whole pattern, in radians.
-pub fn Spiral.new(count: Int, turn: F64) -> Spiral {
-  Spiral { count, done: 0, heading: vectors.vec2(turn.cos(), turn.sin()) }
+pub fn Spiral.new(count: Int, edit rng: random.Rng) -> Spiral {
+  turn = rng.float() * tau
+  Spiral { count, done: 0, heading: vectors.vec2(turn.cos(), turn.sin()), across_ring: rng.float() }
 }
 
 pub Spiral is Iterator {
@@ -61,6 +65,6 @@ pub Spiral is Iterator {
     if @done >= @count { return none }
     @done += 1
     @heading = @heading.rotate(golden_turn)
-    @heading * ((F64(@done) - 0.5) / F64(@count)).sqrt()
+    @heading * ((F64(@done) - @across_ring) / F64(@count)).sqrt()
   }
 }

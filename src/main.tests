@@ -427,11 +427,11 @@ fn expect_metered(command: Str, white: Int, burned: Int) -> List<u8> {
 test "stops brighten and darken a sky, and 0 leaves it as it is" with scenarios {
   with_tool(() => {
     write_case(dusk)
-    usual = expect_metered("shoot case.json", 3_561_172_328, 0)
-    expect expect_metered("shoot case.json --stops 0", 3_561_172_328, 0) == usual
-    bright = expect_metered("shoot case.json --stops 2", 890_293_082, 0)
+    usual = expect_metered("shoot case.json", 3_561_146_098, 0)
+    expect expect_metered("shoot case.json --stops 0", 3_561_146_098, 0) == usual
+    bright = expect_metered("shoot case.json --stops 2", 890_286_525, 0)
     _ = output_of("expose case.json", "raw")
-    dim = expect_metered("develop raw --stops -1.5", 10_072_516_409, 0)
+    dim = expect_metered("develop raw --stops -1.5", 10_072_442_219, 0)
     for channel in 0..3 { expect dim[channel] < usual[channel] < bright[channel] }
   })
 }
@@ -440,13 +440,13 @@ test "an ember is brightened by a third of a stop" with scenarios {
   ember = pinpoint(`"at": [0, 1, 0]`)
   with_tool(() => {
     write_case("\"sources\": [{ember}]")
-    _ = expect_metered("shoot case.json --stops 0.33", 8_212_206_573, 4)
+    _ = expect_metered("shoot case.json --stops 0.33", 8_212_206_579, 4)
   })
 }
 
 test "a fountain that burns its whole share can be darkened, but not brightened" with scenarios {
   fountain = `{"at": [0, 0.2, 0], "speed": 6, "fall_speed": 6}`
-  (stops, white, burned) = each(("-1", 27_024_671_896, 19), ("1", 13_512_335_948, 50))
+  (stops, white, burned) = each(("-1", 27_005_323_680, 19), ("1", 13_502_661_840, 50))
   with_tool(() => {
     write_case("\"sources\": [{fountain}], \"solids\": [{level_ground}]")
     _ = expect_metered("shoot case.json --stops {stops}", white, burned)

@@ -1,7 +1,7 @@
 // Turns one step of a spark into light on the sensor, by sending rays from it to the lens.
 part proofs/trails
 
-import math { pi, tau }
+import math { pi }
 import random
 import vectors { vec2 }
 import ./flight { Step }
@@ -160,7 +160,7 @@ fn Streak.as_rays(self, count: Size) -> List<Hit> {
   var hits = List<Hit>(), moment = F64(@step.seed >> 32) / 4_294_967_296.0
   var rng = random.new(@step.seed)
   hits.reserve(4 * count)
-  for aperture in Spiral(count, F64(@step.seed & 0xffff) / 65_536.0 * tau) {
+  for aperture in Spiral(count, edit rng) {
     moment = (moment + silver_fraction).floor_mod(1.0)
     if @is_hidden(Ray { moment, aperture }) { continue }
     spread(light, rng.float(), @lens.project(@local.at(moment), aperture), @lens, edit hits)

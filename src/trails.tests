@@ -1,3 +1,4 @@
+import math { tau }
 import random
 import ./geometry { any_heading, any_scale }
 import ./sensor { Sensor }
