@@ -4,6 +4,7 @@ part proofs/trails
 import math { pi }
 import random
 import vectors { vec2 }
+import ./disk_row { DiskRow, Spot }
 import ./flight { Step }
 import ./lens { Lens, Place, Spiral }
 import ./obstacles { Obstacles }
@@ -15,8 +16,9 @@ const nearest_depth = 0.01   // A spark that's nearer to the lens than this isn'
 const least_disk = 3.0       // A blur of this radius in pixels is drawn as a disk.
 const most_samples = 50_000  // A longer streak has the same light, and is only grainier.
 
-// Adding this over and over spreads the rays evenly through the tick.
+// Adding these over and over spreads the rays evenly through the tick, or within a disk's pixels.
 const silver_fraction = 0.4142135623730951
+const golden_fraction = 0.6180339887498949
 
 // A step as the camera sees it. Only the `nearby` shapes could hide any of it.
 data Streak { step: Step, lens: Lens, local: Segment, light: Vec, nearby: List<Shape> }
@@ -26,8 +28,9 @@ data Streak { step: Step, lens: Lens, local: Segment, light: Vec, nearby: List<S
 data Ray { moment: F64, aperture: Place }
   where 0.0 <= moment <= 1.0 and aperture.length_squared() <= 1.000000001
 
-// A blurred spark on the sensor, at a fraction of its tick.
-data Disk { moment: F64, center: Place, blur: F64 }
+// A blurred spark on the sensor, at a fraction of its tick. `grain` is two random numbers, which
+// choose where in each pixel its ray lands.
+data Disk { moment: F64, center: Place, blur: F64, grain: Place }
 
 pub fn hits_of(step: Step, lens: Lens, obstacles: Obstacles) -> List<Hit> {
   // A pixel gets light only if a ray reaches it, and no nearby shape blocks that ray.
@@ -79,10 +82,10 @@ spec fn reaches(ray: Ray, local: Segment, lens: Lens, pixel: Int) -> Bool {
   point = local.at(ray.moment)
   is_beside(pixel, lens.project(point, ray.aperture), lens) or any y in 0..lens.height {
     any x in 0..lens.width {
-      offset = offset_of(x, y, lens.project(point, Place.zero()))
-      pixel == y * lens.width + x
-        and lens.blur(point.z).abs() + 0.5 - offset.length() > 0.0
-        and identical(ray.aperture, aimed(offset, lens.blur(point.z)))
+      center = lens.project(point, Place.zero())
+      pixel == y * lens.width + x and any spot: Spot {
+        identical(ray.aperture, aimed(x, y, spot, center, lens.blur(point.z)))
+      }
     }
   }
 }
@@ -178,7 +181,11 @@ fn Streak.as_disks(self, count: Int) -> List<Hit> {
 
   claim if succeeds { result.size <= @lens.width * @lens.height }
 
-  disks = List.filled_by(count, index => @disk_at((F64(index) + 0.5) / F64(count)))
+  var rng = random.new(@step.seed)
+  disks = List.filled_by(count, index => {
+    @disk_at((F64(index) + 0.5) / F64(count), vec2(rng.float(), rng.float()))
+  })
+
   var low = disks[0].low(), high = disks[0].high()
   for disk in disks {
     low = low.min(disk.low())
@@ -188,7 +195,7 @@ fn Streak.as_disks(self, count: Int) -> List<Hit> {
   (top, bottom) = covered(low.y, high.y, @lens.height)
   (left, right) = covered(low.x, high.x, @lens.width)
   light = @light / F64(count)
-  var hits = List<Hit>(), shares = List.filled(right - left, 0.0), rng = random.new(@step.seed)
+  var hits = List<Hit>(), shares = List.filled(right - left, 0.0)
   for y in top..bottom {
     invariant hits.size <= y * @lens.width
 
@@ -210,9 +217,9 @@ fn Streak.as_disks(self, count: Int) -> List<Hit> {
   hits
 }
 
-fn Streak.disk_at(self, moment: F64) -> Disk {
+fn Streak.disk_at(self, moment: F64, grain: Place) -> Disk {
   point = @local.at(moment)
-  Disk { moment, center: @lens.project(point, Place.zero()), blur: @lens.blur(point.z) }
+  Disk { moment, center: @lens.project(point, Place.zero()), blur: @lens.blur(point.z), grain }
 }
 
 fn Disk.low(self) -> Place { @center - vec2(@blur, @blur).abs() }
@@ -221,33 +228,37 @@ fn Disk.high(self) -> Place { @center + vec2(@blur, @blur).abs() }
 // Adds the share of a disk's light that each pixel of a row gets, by one ray for each. The shares
 // start at column `left`.
 fn Streak.add_row(self, disk: Disk, y: Int, left: Int, edit shares: [F64]) {
-  proved require identical(disk, @disk_at(disk.moment)), 0 <= y < @lens.height
+  proved require identical(disk, @disk_at(disk.moment, disk.grain)), 0 <= y < @lens.height
 
   claim every at, share in shares {
     identical(share, (old shares)[at]) or @lights(y * @lens.width + left + at)
   }
 
   if not (disk.low().y - 1.0 < F64(y) < disk.high().y) { return }
-  Disk { moment, center, blur } = disk
-  whole = 1.0 / (pi * (blur * blur + 1.0 / 12.0))  // The rim adds the 1/12.
+  Disk { moment, center, blur, grain } = disk
+  whole = 1.0 / (pi * blur * blur)
+  top = F64(y) - center.y
+  row = DiskRow(blur.abs(), top, grain.y)
   (first, end) = covered(disk.low().x, disk.high().x, @lens.width)
   for x in first..end {
-    offset = offset_of(x, y, center)
-    cover = min(blur.abs() + 0.5 - offset.length(), 1.0)
-    if cover > 0.0 and not @is_hidden(Ray { moment, aperture: aimed(offset, blur) }) {
-      shares[x - left] += whole * cover
+    edge = F64(x) - center.x
+    cover = row.cover(edge, scattered(grain, edge, top)) else continue
+    if not @is_hidden(Ray { moment, aperture: aimed(x, y, cover.spot, center, blur) }) {
+      shares[x - left] += whole * cover.area
     }
   }
 }
 
-// Returns how far a pixel's center is to the right of a disk's, and above it.
-fn offset_of(x: Int, y: Int, center: Place) -> Place {
-  vec2(F64(x) + 0.5 - center.x, center.y - F64(y) - 0.5)
+// Returns a random spot that differs from pixel to pixel, so that a disk's rays don't form a grid,
+// which a grating could block all at once.
+fn scattered(grain: Place, left: F64, top: F64) -> Spot {
+  moved = grain + vec2(left + top, left - top).times(vec2(golden_fraction, silver_fraction))
+  Spot { x: moved.x - moved.x.floor(), y: moved.y - moved.y.floor() }
 }
 
-// Returns the part of the aperture whose light lands at this offset in a disk, or nearest to it.
-fn aimed(offset: Place, blur: F64) -> Place {
-  offset / max(offset.length(), blur.abs()).copysign(blur)
+// Returns the part of the aperture whose light lands on this spot of a pixel, in a disk.
+fn aimed(x: Int, y: Int, spot: Spot, center: Place, blur: F64) -> Place {
+  vec2(F64(x) - center.x + spot.x, center.y - F64(y) - spot.y) / blur
 }
 
 // Returns the range of rows or columns that reach from `low` to `high`, and are in the picture.

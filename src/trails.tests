@@ -46,12 +46,13 @@ test "a spark out of focus spreads its light into an even disk" {
   raw = seen(Step { ..flash_at(vec(0.0, 0.0, 2.0)), power: 1.0, glint: 1.0 })
   expect (total_red(raw) / (1e10 / 4.0)).is_near(1.0, 0.005)
   for pixel, counts in raw.pixels {
-    distance = F64(pixel % 41 - 20).hypot(F64(pixel / 41 - 20))
-    if distance < 9.5 {
-      expect 0.999 < F64(counts.red) / (1e10 / 4.0 / 314.16) < 1.001
-    }
+    offset = vec2(F64(pixel % 41 - 20), F64(pixel / 41 - 20)).abs()
+    share = F64(counts.red) / (1e10 / 4.0 / 314.16)
+    if (offset + vec2(0.5, 0.5)).length() < 10.0 { expect 0.999 < share < 1.001 }
+    if (offset - vec2(0.5, 0.5)).length() > 10.0 { expect counts == Counts {} }
 
-    if distance > 10.5 { expect counts == Counts {} }
+    // A pixel on the rim is lit as far as it's covered.
+    expect share.is_near((10.5 - offset.length()).clamp(0.0, 1.0), 0.1)
   }
 }
 
@@ -134,8 +135,9 @@ test "a speck on any ray of any step is among the shapes near it" (seed: u32) {
 test "a ray that's aimed at a pixel of a disk lands on it" {
   point = vec(0.03, -0.05, each(2.0, 20.0))
   (x, y) = (each(19, 24), each(18, 25))
-  aperture = aimed(offset_of(x, y, camera.project(point, Place.zero())), camera.blur(point.z))
-  expect (camera.project(point, aperture) - vec2(F64(x) + 0.5, F64(y) + 0.5)).length() < 1e-9
+  center = camera.project(point, Place.zero())
+  aperture = aimed(x, y, Spot { x: 0.2, y: 0.9 }, center, camera.blur(point.z))
+  expect (camera.project(point, aperture) - vec2(F64(x) + 0.2, F64(y) + 0.9)).length() < 1e-9
 }
 
 // Returns the share of a step's light that gets past a ball, and the middle of where it lands. It
@@ -182,8 +184,8 @@ test "the aperture doesn't change how much light a moving spark gives" (seed: u3
   step = Step { ..flash_at(middle), path: Segment { from: middle - half, to: middle + half } }
   lens = Lens { ..camera, radius: 0.3 * rng.float() }
 
-  // A disk is made of whole pixels. At worst, with a radius of 3.1, they miss its area by 1.53%.
-  error = if lens.blur(middle.z).abs() < 3.0 { 1e-5 } else { 0.016 }
+  // A disk is measured along chords. At worst, with a radius of 3, they miss its area by 0.32%.
+  error = if lens.blur(middle.z).abs() < 3.0 { 1e-5 } else { 0.004 }
   expect (total_red(seen(step, [], lens)) * middle.length_squared() / 1e10).is_near(1.0, error)
 }
 
@@ -206,11 +208,11 @@ test "however faint or blurred a spark is, it keeps its light and color over tim
     }
   }
 
-  // A disk's area may be off by 1.6%. Chance adds about the square root of the count, or at most
+  // A disk's area may be off by 0.4%. Chance adds about the square root of the count, or at most
   // twice that, where a ray's four pixels round together.
   expected = color(1.0) * red * 200.0
   error = (counted - expected).abs()
-  allowed = expected * 0.016 + expected.map(F64.sqrt) * 10.0
+  allowed = expected * 0.004 + expected.map(F64.sqrt) * 10.0
   expect error.x <= allowed.x and error.y <= allowed.y and error.z <= allowed.z
 }
 
