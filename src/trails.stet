@@ -16,6 +16,10 @@ const nearest_depth = 0.01   // A spark that's nearer to the lens than this isn'
 const least_disk = 3.0       // A blur of this radius in pixels is drawn as a disk.
 const most_samples = 50_000  // A longer streak has the same light, and is only grainier.
 
+// A few rays try whether a spark is partly hidden. If so, it gets many, since most may be lost.
+const trial_rays = 4
+const shaded_rays = 128.0
+
 // Adding these over and over spreads the rays evenly through the tick, or within a disk's pixels.
 const silver_fraction = 0.4142135623730951
 const golden_fraction = 0.6180339887498949
@@ -71,10 +75,16 @@ pub fn hits_of(step: Step, lens: Lens, obstacles: Obstacles) -> List<Hit> {
 
   length = (end - start).length()
   blur = least_blur(local, lens)
-  if blur >= least_disk { return streak.as_disks(samples(1.0 + 4.0 * length / blur)) }
+  flash = max(step.glint, 1.0)
+  least_rays = if streak.is_shaded() { shaded_rays * flash } else { 0.0 }
+  if blur >= least_disk {
+    return streak.as_disks(samples(1.0 + max(4.0 * length / blur, least_rays / (pi * blur * blur))))
+  }
 
   // The rays of successive steps fill each other's gaps, but a flash has to be smooth by itself.
-  streak.as_rays(samples(3.0 + 12.0 * reach * length + 0.3 * reach * reach * max(step.glint, 1.0)))
+  streak.as_rays(
+    samples(max(3.0 + 12.0 * reach * length + 0.3 * reach * reach * flash, least_rays))
+  )
 }
 
 // A sharp spark's ray lands beside the pixel, and a blurred one's is aimed at a pixel of its disk.
@@ -147,6 +157,22 @@ fn Streak.is_hidden(self, ray: Ray) -> Bool {
   @nearby.any(shape => {
     shape.contact(Segment { from: @step.path.at(ray.moment), to: @lens.point_on(ray.aperture) })
       is not none
+  })
+}
+
+// Guesses whether part of the lens is hidden, and part is clear. It doesn't try the rays that are
+// drawn, or else the lucky ones would be kept too often.
+fn Streak.is_shaded(self) -> Bool {
+  if @nearby.is_empty() { return false }
+  var rng = random.stream(@step.seed, 1)
+  Spiral(trial_rays, edit rng).any(aperture => @is_hidden(Ray { moment: 0.5, aperture }))
+    and not @nearby.any(shape => @is_eclipsed_by(shape))
+}
+
+// Every shape is convex, so it hides all of the lens if it hides the corners of a square around it.
+fn Streak.is_eclipsed_by(self, shape: Shape) -> Bool {
+  [vec2(-1.0, -1.0), vec2(1.0, 1.0), vec2(-1.0, 1.0), vec2(1.0, -1.0)].all(corner => {
+    shape.contact(Segment { from: @step.path.at(0.5), to: @lens.point_on(corner) }) is not none
   })
 }
 

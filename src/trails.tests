@@ -304,3 +304,18 @@ test "a spark cools from yellow to dull red" {
   expect color(1.0).y > 0.5 * color(1.0).x and color(1.0).z < 0.2 * color(1.0).x
   expect color(0.1).y < 0.05 * color(0.1).x and 0.0 < color(0.1).x < 0.05 * color(1.0).x
 }
+
+// The other answers would give the same pictures, but slowly.
+test "just a spark that's partly hidden gets more rays" {
+  (edge, is_partly_hidden) = each((-0.21, false), (-0.12, true), (0.21, false))
+  step = flash_at(vec(0.0, 0.0, 4.0))
+  streak = Streak {
+    step,
+    lens: camera,
+    local: step.path,
+    light: space.zero,
+    nearby: wall(edge, 0.1),
+  }
+
+  expect streak.is_shaded() == is_partly_hidden
+}
