@@ -15,18 +15,26 @@ const few_rays = 4
 const many_rays = 64
 const visible_contrast = 0.06
 
+// Most rays miss a sky that's seen through a small part of the lens. With 5% of it clear, this many
+// keep the grain of a block of 20 by 20 pixels to 1.4%.
+const most_rays = 256
+
 // Adding this over and over spreads the rays evenly over a pixel.
 const stride = vec2(0.7548776662466927, 0.5698402909980532)
+
+// What some rays from one pixel saw.
+data Sample { average: Vec, sky_rays: Int }
 
 // Returns what each pixel counts in every second. A dim sky gives less than a count in a tick.
 pub fn counts_each_second(world: World) -> List<Counts> {
   width = world.lens.width
-  draft = parallel.filled_by(width * world.lens.height, pixel => average(world, pixel, few_rays))
+  draft = parallel.filled_by(width * world.lens.height, pixel => sample(world, pixel, few_rays))
   parallel.filled_by(draft.size, pixel => {
     light = if is_busy(draft, width, pixel) {
-      average(world, pixel, many_rays)
+      rays = if is_glimpse(draft, width, pixel) { most_rays } else { many_rays }
+      sample(world, pixel, rays).average
     } else {
-      draft[pixel]
+      draft[pixel].average
     }
 
     // Dithering keeps a dim sky from rounding into bands.
@@ -35,26 +43,47 @@ pub fn counts_each_second(world: World) -> List<Counts> {
   })
 }
 
-fn average(world: World, pixel: Int, rays: Int) -> Vec {
+fn sample(world: World, pixel: Int, rays: Int) -> Sample {
   lens = world.lens
   corner = vec2(F64(pixel % lens.width), F64(pixel / lens.width))
-  var rng = random.stream(rays, pixel), total = space.zero
+  var rng = random.stream(rays, pixel), total = space.zero, sky_rays = 0
   var within: Place = vec2(rng.float(), rng.float())
   for aperture in Spiral(rays, edit rng) {
     within = (within + stride).map(part => part - part.floor())
     direction = lens.sight(corner + within, aperture)
-    total += world.lighting.seen(lens.point_on(aperture), direction, world.obstacles)
+    seen = world.lighting.seen(lens.point_on(aperture), direction, world.obstacles)
+    total += seen.light
+    if seen.is_sky { sky_rays += 1 }
   }
 
-  total / F64(rays)
+  Sample { average: total / F64(rays), sky_rays }
 }
 
-fn is_busy(draft: [Vec], width: Int, pixel: Int) -> Bool {
+fn is_busy(draft: [Sample], width: Int, pixel: Int) -> Bool {
+  own = draft[pixel].average
+  any_within(2, draft, width, pixel, near => {
+    (near.average - own).max_abs_component() > visible_contrast * own.max_abs_component()
+  })
+}
+
+// Whether the sky is seen around a pixel, but nowhere by every ray. The second search is wide
+// enough to leave out the dark side of a blurred edge.
+fn is_glimpse(draft: [Sample], width: Int, pixel: Int) -> Bool {
+  any_within(2, draft, width, pixel, near => near.sky_rays > 0)
+    and not any_within(8, draft, width, pixel, near => near.sky_rays == few_rays)
+}
+
+fn any_within(
+  reach: Int,
+  draft: [Sample],
+  width: Int,
+  pixel: Int,
+  is_it: fn(Sample) -> Bool,
+) -> Bool {
   (column, row) = (pixel % width, pixel / width)
-  for y in max(row - 2, 0)..min(row + 3, draft.size / width) {
-    for x in max(column - 2, 0)..min(column + 3, width) {
-      difference = (draft[y * width + x] - draft[pixel]).max_abs_component()
-      if difference > visible_contrast * draft[pixel].max_abs_component() { return true }
+  for y in max(row - reach, 0)..min(row + reach + 1, draft.size / width) {
+    for x in max(column - reach, 0)..min(column + reach + 1, width) {
+      if is_it(draft[y * width + x]) { return true }
     }
   }
 

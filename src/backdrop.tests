@@ -32,10 +32,17 @@ test "a silhouette out of focus fades across the width of its blur" {
 }
 
 test "just the pixels within two of a visible change get more rays" {
-  var draft = List.filled(9 * 8, vec(1.0, 1.0, 1.0))
-  draft[4 * 9 + 3].y = 1.1
-  draft[8].z = 1.05
+  var draft = List.filled(9 * 8, Sample { average: vec(1.0, 1.0, 1.0), sky_rays: 4 })
+  draft[4 * 9 + 3].average.y = 1.1
+  draft[8].average.z = 1.05
   for pixel in 0..draft.size {
     expect is_busy(draft, 9, pixel) == (1 <= pixel % 9 <= 5 and 2 <= pixel / 9 <= 6)
   }
+}
+
+test "a glimpse of the sky gets the most rays, unless there's open sky beside it" {
+  var draft = List.filled(20, Sample { average: space.zero, sky_rays: 0 })
+  draft[9] = Sample { average: vec(0.0, 0.0, 0.75), sky_rays: 3 }
+  draft[0] = Sample { average: vec(0.0, 0.0, 1.0), sky_rays: 4 }
+  for pixel in 0..20 { expect is_glimpse(draft, 20, pixel) == (9 <= pixel <= 11) }
 }

@@ -23,20 +23,25 @@ pub Lamp is Json
 
 pub data Lighting { sky: Sky, lamps: List<Lamp> }
 
+pub data Seen { light: Vec, is_sky: Bool = false }
+
 const sight_range = 100_000.0
 const reflectance = 0.12  // Every solid is as dark as soil or bark.
 const clearance = 1e-4    // A shadow ray stays this far from its surface, and from its lamp.
 
 // Returns the light that arrives at `from` out of a direction, which is a unit vector.
-pub fn Lighting.seen(self, from: Vec, direction: Vec, obstacles: Obstacles) -> Vec {
+pub fn Lighting.seen(self, from: Vec, direction: Vec, obstacles: Obstacles) -> Seen {
   sight = Segment { from, to: from + direction * sight_range }
-  contact = obstacles.first_contact(sight)
-    else return @sky.color(direction) + @haze(from, direction, sight_range)
-  if contact.normal == space.zero { return space.zero }
+  contact = obstacles.first_contact(sight) else return Seen {
+    light: @sky.color(direction) + @haze(from, direction, sight_range),
+    is_sky: true,
+  }
+
+  if contact.normal == space.zero { return Seen { light: space.zero } }
 
   point = sight.at(contact.fraction) + contact.normal * clearance
-  @surface(point, contact.normal, obstacles)
-    + @haze(from, direction, contact.fraction * sight_range)
+  haze = @haze(from, direction, contact.fraction * sight_range)
+  Seen { light: @surface(point, contact.normal, obstacles) + haze }
 }
 
 fn Sky.color(self, direction: Vec) -> Vec {

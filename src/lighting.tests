@@ -8,8 +8,8 @@ fn ground() -> List<Shape> { Solid.ground(solids.Ground {}).shapes() }
 
 test "the sky fades from its horizon to its zenith" {
   dusk = Lighting { sky: Sky { horizon: [1.0, 0.0, 0.0], zenith: [0.0, 0.0, 1.0] }, lamps: [] }
-  expect dusk.seen(space.zero, vec(1.0, 0.0, 0.0), Obstacles([])) == vec(1.0, 0.0, 0.0)
-  expect (dusk.seen(space.zero, space.up, Obstacles([])) - vec(0.0, 0.0, 1.0)).length() < 0.01
+  expect dusk.seen(space.zero, vec(1.0, 0.0, 0.0), Obstacles([])).light == vec(1.0, 0.0, 0.0)
+  expect (dusk.seen(space.zero, space.up, Obstacles([])).light - vec(0.0, 0.0, 1.0)).length() < 0.01
 }
 
 test "with no ground, the sky below the horizon mirrors the sky above" {
@@ -20,10 +20,11 @@ test "with no ground, the sky below the horizon mirrors the sky above" {
 test "a lamp lights the ground, except in a shadow" {
   lit = Lighting { sky: Sky {}, lamps: [lamp] }
   eye = vec(0.0, 0.5, 0.0)
-  expect lit.seen(eye, down, Obstacles(ground())).x.is_near(reflectance * 8.0 / (4.0 * pi), 1e-5)
+  expect lit.seen(eye, down, Obstacles(ground())).light.x
+    .is_near(reflectance * 8.0 / (4.0 * pi), 1e-5)
 
   ball = Shape.ball(shapes.Ball { center: space.up, radius: 0.2 })
-  expect lit.seen(eye, down, Obstacles(ground() + [ball])) == space.zero
+  expect lit.seen(eye, down, Obstacles(ground() + [ball])).light == space.zero
 }
 
 test "a lamp that lies on the ground lights what's above it" {
@@ -36,7 +37,7 @@ test "haze adds up the lamp's light along the line of sight, as far as the first
   x = each(1.0, 3.0)
   stepped =
     List.filled_by(1000, i => 0.005 / (x * x + (3.0 - (F64(i) + 0.5) * 0.005).powi(2))).sum()
-  seen = hazy.seen(vec(x, 5.0, 0.0), down, Obstacles(ground()))
+  seen = hazy.seen(vec(x, 5.0, 0.0), down, Obstacles(ground())).light
   surface = hazy.surface(vec(x, clearance, 0.0), space.up, Obstacles(ground()))
   expect (seen - surface).x.is_near(stepped * 8.0 * 0.5 / (4.0 * pi), 1e-5)
 }
@@ -45,7 +46,7 @@ test "haze glows against the open sky too" {
   hazy = Lighting { sky: Sky { haze: 0.5 }, lamps: [Lamp { ..lamp, radius: 4.0 }] }
 
   // The line passes 3 meters from the lamp, which its radius softens to 5, after 5 meters.
-  seen = hazy.seen(vec(3.0, -3.0, 0.0), space.up, Obstacles([]))
+  seen = hazy.seen(vec(3.0, -3.0, 0.0), space.up, Obstacles([])).light
   expect (seen - vec(8.0, 4.0, 0.0) * 0.5 / (4.0 * pi) * (0.75 * pi / 5.0)).length() < 1e-5
 }
 
@@ -71,11 +72,17 @@ test "the sky and each lamp add their own light" {
     Lighting { sky, lamps: [] },
     Lighting { sky: dark, lamps: [lamp] },
     Lighting { sky: dark, lamps: [other] },
-  ].map(lit => lit.seen(space.up, direction, Obstacles(ground())))
+  ].map(lit => lit.seen(space.up, direction, Obstacles(ground())).light)
   expect (lights[0] - lights[1] - lights[2] - lights[3]).length() < 1e-12
 }
 
 test "it's dark inside a solid" {
   hazy = Lighting { sky: Sky { zenith: [1.0, 1.0, 1.0], haze: 0.5 }, lamps: [lamp] }
-  expect hazy.seen(down, space.up, Obstacles(ground())) == space.zero
+  expect hazy.seen(down, space.up, Obstacles(ground())).light == space.zero
+}
+
+test "a line of sight ends in the sky unless it meets a solid" {
+  dark = Lighting { sky: Sky {}, lamps: [] }
+  expect dark.seen(space.up, space.up, Obstacles(ground())).is_sky
+  expect not dark.seen(each(space.up, down), down, Obstacles(ground())).is_sky
 }

@@ -511,10 +511,10 @@ fn expect_to_say(command: Str, words: Str) {
   expect outcome.exit_code == 0 and outcome.stdout == "" and outcome.stderr.contains(words)
 }
 
-// Returns the sum of the red counts in case.json's exposure.
-fn red_light(options: Str = "") -> F64 {
+// Exposes case.json.
+fn red_counts(options: Str = "") -> List<F64> {
   raw = bytes.try_decode<RawFile>(output_of("expose case.json {options}")) else panic("it's whole")
-  F64(raw.sensor.pixels.sum(counts => counts.red))
+  raw.sensor.pixels.map(counts => F64(counts.red))
 }
 
 const embers =
@@ -535,9 +535,9 @@ test "a hole or a ball before the lens passes its share of the embers' light" wi
   )
   with_tool(() => {
     write_view(wide_open, embers, "")
-    whole = red_light(options)
+    whole = red_counts(options).sum()
     write_view(wide_open, embers, solids)
-    expect (red_light(options) / whole).is_near(share, min(share, 1.0 - share) / 10.0)
+    expect (red_counts(options).sum() / whole).is_near(share, min(share, 1.0 - share) / 10.0)
   })
 }
 
@@ -545,5 +545,19 @@ test "the sky is seen through a hole that's smaller than the lens" with scenario
   with_tool(() => {
     write_view(wide_open + `, "view": 10`, `"sky": {"horizon": [0.15, 0.3, 0.6]}`, holed_plate)
     expect_to_say("shoot case.json -o case.ppm", "white is 2")
+  })
+}
+
+test "a hole passes its share of the sky in every block of 20 by 20 pixels" with scenarios {
+  with_tool(() => {
+    write_view(wide_open + `, "view": 5`, `"sky": {"horizon": [1, 1, 1]}`, "")
+    whole = red_counts()
+    write_view(wide_open + `, "view": 5`, `"sky": {"horizon": [1, 1, 1]}`, holed_plate)
+    passed = red_counts()
+    for block in 0..25 {
+      pixels =
+        List.filled_by(400, at => (block / 5 * 20 + at / 20) * 100 + block % 5 * 20 + at % 20)
+      expect (pixels.sum(at => passed[at]) / pixels.sum(at => whole[at])).is_near(0.0585, 0.0058)
+    }
   })
 }
