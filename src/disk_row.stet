@@ -13,14 +13,15 @@ pub data Cover { area: F64, spot: Spot }
 const chords = 8
 
 // The disk is measured along evenly spaced chords, which `shift` moves down within the row. It
-// fills the row's whole height as far as `inner` from its center.
-pub type DiskRow { half_chords: [F64; chords], shift: Share, inner: F64 }
+// fills the row's whole height as far as `inner` from its center, and none of it beyond `outer`.
+pub type DiskRow { half_chords: [F64; chords], shift: Share, inner: F64, pub readonly outer: F64 }
 
 // `top` is the row's upper edge, and `shift` is a random number.
 pub fn DiskRow.new(radius: F64, top: F64, shift: Share) -> DiskRow {
   var half_chords = [0.0; chords]
   for chord, edit half in half_chords { half = half_chord(radius, top + height_of(chord, shift)) }
-  DiskRow { half_chords, shift, inner: half_chord(radius, max(-top, top + 1.0)) }
+  inner = half_chord(radius, max(-top, top + 1.0))
+  DiskRow { half_chords, shift, inner, outer: half_chord(radius, (0.0).clamp(top, top + 1.0)) }
 }
 
 // `left` is the pixel's left edge, and `chance` is a random spot.

@@ -265,7 +265,7 @@ fn Streak.add_row(self, disk: Disk, y: Int, left: Int, edit shares: [F64]) {
   whole = 1.0 / (pi * blur * blur)
   top = F64(y) - center.y
   row = DiskRow(blur.abs(), top, grain.y)
-  (first, end) = covered(disk.low().x, disk.high().x, @lens.width)
+  (first, end) = covered(center.x - row.outer, center.x + row.outer, @lens.width)
   for x in first..end {
     edge = F64(x) - center.x
     cover = row.cover(edge, scattered(grain, edge, top)) else continue
