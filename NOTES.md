@@ -23,6 +23,7 @@
 17. A spark that a source on a surface aims into it strikes it, and isn't lost.
 18. Turning `--stops` up never makes any pixel darker.
 19. `develop` gives exactly the photograph that `shoot` does, for the same counts and the same options.
+20. A partly hidden lens passes the share of the light that's clear, in focus or out, within the limit that README.md gives.
 
 ## Other rules that a user would notice
 - Time starts at 0 with no sparks in the air. To photograph a fire that's already burning, open the shutter later.
