@@ -561,3 +561,35 @@ test "a hole passes its share of the sky in every block of 20 by 20 pixels" with
     }
   })
 }
+
+const low_dusk = `"sky": {"horizon": [0.1, 0.2, 0.4]}`
+const overhead_sparks = `"sources": [{"at": [0, 1.5, 0], "life": 0.3}]`
+
+fn low_camera(height: F64, aperture: F64) -> Text {
+  "\"at\": [0, {height}, -4], \"look_at\": [0, 1, 0], \"aperture\": {aperture}"
+}
+
+test "a pinhole camera that lies on the ground sees the sky" with scenarios {
+  with_tool(() => {
+    write_view(low_camera(0.0, 0.0), low_dusk, level_ground)
+    expect_to_say("shoot case.json -o case.ppm", "white is 175")
+  })
+}
+
+test "on the ground, a pinhole gets all of the light, and a wider lens half" with scenarios {
+  light = each(low_dusk, overhead_sparks)
+  (aperture, share) = each((0.0, 1.0), (0.000001, 0.5), (0.0001, 0.5), (0.03, 0.5))
+  with_tool(() => {
+    write_view(low_camera(aperture + 0.000001, aperture), light, level_ground)
+    whole = red_counts().sum()
+    write_view(low_camera(0.0, aperture), light, level_ground)
+    expect (red_counts().sum() / whole).is_near(share, 0.02)
+  })
+}
+
+test "a camera that's a millimeter under the ground sees nothing" with scenarios {
+  with_tool(() => {
+    write_view(low_camera(-0.001, 0.0), "{low_dusk}, {overhead_sparks}", level_ground)
+    expect_to_say("shoot case.json -o case.ppm", "white is 1 counts")
+  })
+}
