@@ -33,6 +33,7 @@
 - A fraction of a count is counted by chance, in the same way on every run, so a faint, distant and very blurred spark keeps its light and color, and looks grainy.
 - Sparks don't light the solids. Only lamps and the sky do, and they're always on. Solids cast no shadows in the haze, and don't deflect the wind.
 - A spark that starts inside a solid is never seen. One that's within about 0.01 mm of the surface is on it, and is moved that far to clear it.
+- A camera is on a surface just as a spark is. With an aperture of 0, or under 0.00002 mm, it's moved 0.01 mm straight out. A wider lens is moved no more than a thousandth of its radius, so it sees if it lies flat on the surface, and gets half of the light if it's half buried.
 - A spark starts 0.1 mm along its aim, unless that would bury it, and then it starts where it was born. This goes spark by spark, so a source whose `radius` reaches into a solid loses only the sparks that are born inside.
 - A limit: a spark doesn't strike a sliver that's under 0.1 mm thick if its source lies on it, since it can start past a needle's tip or the last 0.1 mm of an edge. It isn't lost.
 - A source that moves has the same sparks, with the same sizes, lives and heats, as it would if it stood still.

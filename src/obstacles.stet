@@ -85,6 +85,18 @@ pub fn Obstacles.free_point_beside(self, point: Vec) -> Vec? {
   none
 }
 
+// Returns the step that takes a point on a surface straight out from it. It's zero for a point
+// that's buried or in the open. One that's only just outside is on it too, since rounding may have
+// put it there, and could still block the lines that end at it.
+pub fn Obstacles.step_off_surface(self, point: Vec) -> Vec {
+  free_ways = ways_out.filter(way => not @holds(point + way * surface_depth))
+  if free_ways.size == ways_out.size and not @holds(point) { return space.zero }
+  var outward = space.zero
+  for way in free_ways { outward += way }
+  step = outward.normalize_or_zero() * surface_depth
+  if @holds(point + step) { (@free_point_beside(point) else point) - point } else { step }
+}
+
 // Returns every shape that comes within `margin` of the segment, and perhaps some others.
 pub fn Obstacles.near(self, segment: Segment, margin: F64) -> List<Shape> {
   claim every shape: Shape {

@@ -61,12 +61,13 @@ pub fn Scene.world(self) -> World {
   claim identical(result.air, Air(@wind, @columns, @seed))
   claim identical(result.obstacles, Obstacles(@shapes()))
 
+  obstacles = Obstacles(@shapes())
   World {
     seed: @seed,
-    lens: @camera.lens(),
+    lens: @camera.lens().lifted_clear(obstacles),
     lighting: Lighting { sky: @sky, lamps: @lamps },
     air: Air(@wind, @columns, @seed),
-    obstacles: Obstacles(@shapes()),
+    obstacles,
     sources: @sources,
   }
 }
