@@ -593,3 +593,17 @@ test "a camera that's a millimeter under the ground sees nothing" with scenarios
     expect_to_say("shoot case.json -o case.ppm", "white is 1 counts")
   })
 }
+
+// Exposing this takes minutes.
+const slow_sparks =
+  `"wind": {"swirl": 1}, "sources": [{"at": [0, 1, 0], "rate": 100000, "life": 30}]`
+
+test "a mistyped output folder is reported at once" with scenarios {
+  with_tool(() => {
+    write_case(slow_sparks)
+    expect run_command("shoot case.json -o pictuers/slow.ppm") == CommandResult {
+      exit_code: 2,
+      stderr: "sparks: \"pictuers/slow.ppm\": no such file or folder\n",
+    }
+  })
+}
