@@ -607,3 +607,48 @@ test "a mistyped output folder is reported at once" with scenarios {
     }
   })
 }
+
+// Exposing this fails, with exit code 1, so any other answer came before the exposure.
+const blinding_sparks = `"sources": [{"at": [0, 1, -3.98], "speed": 0, "rate": 100000, `
+  + `"life": 0.01, "brightness": 1000}]`
+
+const too_bright = "a pixel has more light than the sensor can count"
+
+fn disk_contents() -> (Map<Text, List<u8>>, Map<Text, Bool>) {
+  scenarios.main_host().edit_disk(disk => (copy disk.files, copy disk.folders))
+}
+
+// `add` makes no check of its own, so it gives the message of the save itself.
+test "an output with no folder, or that is one, is refused before the exposure" with scenarios {
+  command = each("shoot", "expose")
+  out = each("no/a", "no/", "no/.", "no/../a", "d/no/a", "raw/a", "raw/", "d", "d/", "d/.", ".")
+  with_tool(() => {
+    write_case(blinding_sparks)
+    write_file("d/kept", "")
+    write_file("raw", bytes.encode(RawFile { sensor: Sensor(1, 1), burn: 0 }))
+    late = run_command("add raw -o {out}")
+    before = disk_contents()
+    expect late.exit_code == 2 and run_command("{command} case.json --aperture 0 -o {out}") == late
+    expect disk_contents() == before
+  })
+}
+
+test "checking a good output makes no file, and leaves an old one alone" with scenarios {
+  (command, out) = (each("shoot", "expose"), each("new", "d/new", "d/kept", "/dev/null"))
+  with_tool(() => {
+    write_case(blinding_sparks)
+    write_file("d/kept", "old")
+    before = disk_contents()
+    expect run_command("{command} case.json --aperture 0 -o {out}") == refused(too_bright)
+    expect disk_contents() == before
+  })
+}
+
+test "a bad scene is reported before a bad output" with scenarios {
+  command = each("shoot", "expose")
+  with_tool(() => {
+    write_file("bad.json", small_scene.replace(`"rate": 50`, `"rate": -1`))
+    expect run_command("{command} bad.json -o no/a")
+      == refused(`bad.json:3: "sources[0].rate": must be 0 to 100000`)
+  })
+}
