@@ -4,6 +4,7 @@ import cli
 import io
 import scan
 import system
+import unix { FileInfo }
 import ./exposure
 import ./meter { Percent, Stops }
 import ./photo
@@ -110,6 +111,9 @@ fn run(command: Command, out: Path?) {
       and times.closes - times.opens == (dials.shutter else setup.camera.shutter).units
   }
 
+  // No exposure is begun until its output has been checked.
+  claim before exposure.expose(_, _) { check_output(out) returned _ }
+
   // A raw file has the exposure's counts and its scene's share, or else it's the sum.
   claim before write_raw(written, _) {
     match command {
@@ -125,11 +129,13 @@ fn run(command: Command, out: Path?) {
   match command {
     :shoot(file, dials, metering) => {
       setup = dials.applied_to(read_scene(file, out))
+      check_output(out)
       raw = exposure.expose(setup.world(), setup.shutter())
       write_photo(raw, metering.burn else setup.camera.burn, metering.stops, out)
     }
     :expose(file, dials) => {
       setup = dials.applied_to(read_scene(file, out))
+      check_output(out)
       raw = exposure.expose(setup.world(), setup.shutter())
       write_raw(RawFile { sensor: raw, burn: setup.camera.burn }, out)
     }
@@ -222,6 +228,27 @@ fn add_raws(files: Raws, out: Path?) -> RawFile {
   }
 
   RawFile { sensor: sum, burn: least_burn }
+}
+
+// Fails as saving would, if the output is a folder or its folder is missing.
+fn check_output(out: Path?) {
+  target = out else return
+  is_hopeless = if io.stat(target) is some(found) {
+    found.kind is :folder
+  } else {
+    lacks_folder(target)
+  }
+
+  // The save gives its own reason, and it does so before it makes a file or asks for any bytes.
+  if is_hopeless {
+    io.save_or_print(target, _ => fail io.error(target, :missing))
+  }
+}
+
+// The limits list only the output, so its folder can be opened for its sake, but not looked up.
+fn lacks_folder(target: Path) -> Bool {
+  FileInfo.open_parent(target, :read) is :failed(:missing | :not_folder | :invalid)
+    or target.display().ends_with("/")
 }
 
 fn write_raw(raw: RawFile, out: Path?) { io.save_or_print(out, add => add(bytes.encode(raw))) }
