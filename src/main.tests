@@ -652,3 +652,16 @@ test "a bad scene is reported before a bad output" with scenarios {
       == refused(`bad.json:3: "sources[0].rate": must be 0 to 100000`)
   })
 }
+
+const even_sky = `"sky": {"horizon": [0.1, 0.2, 0.4], "zenith": [0.1, 0.2, 0.4]}`
+
+fn held_back_to(stops: Str) -> Text {
+  "burn held --stops back to {stops}; raise --burn to go further\n"
+}
+
+test "I'm told that an even sky can't be brightened by 8 stops" with scenarios {
+  with_tool(() => {
+    write_case(even_sky)
+    expect_to_say("shoot case.json --stops 8 -o case.ppm", "burned out\n" + held_back_to("4.90"))
+  })
+}
