@@ -665,3 +665,32 @@ test "I'm told that an even sky can't be brightened by 8 stops" with scenarios {
     expect_to_say("shoot case.json --stops 8 -o case.ppm", "burned out\n" + held_back_to("4.90"))
   })
 }
+
+// Returns the white that `develop` uses for the file raw, and what it says after its first line.
+fn developed_at(stops: Stops, burn: Percent) -> (Int, Text) {
+  outcome = run_command("develop raw --stops {stops} --burn {burn} -o out")
+  (first, rest) = outcome.stderr.cut('\n')
+  expect outcome.exit_code == 0
+  (first.words().get(2)?.to_int() else panic("it gives white"), rest else "")
+}
+
+test "whenever burn holds the dial back, I'm told how far it can go" (
+  lights: [u16; 6],
+  stops: Stops,
+) with scenarios {
+  burn: Percent = each(0, 20, 100)
+  rates = lights.map(red => sensor.Counts { red })
+  counts = Sensor.steady(6, 1, rates, shutter.Shutter(0, 1))
+  with_tool(() => {
+    write_file("raw", bytes.encode(RawFile { sensor: counts, burn }))
+    (chosen, _) = developed_at(0, burn)
+    (white, said) = developed_at(stops, burn)
+    var most: Stops = 8
+    while most > 0 and asked_for(chosen, most) < white { most -= 0.01 }
+    expect said == if most < stops { held_back_to("{most}") } else { "" }
+  })
+}
+
+fn asked_for(chosen: Int, stops: Stops) -> Int {
+  (F64(chosen) / F64(2).pow(F64(stops.units) / 100.0)).ceil().to_int() else panic("it's small")
+}
