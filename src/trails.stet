@@ -208,10 +208,8 @@ fn Streak.as_disks(self, count: Int) -> List<Hit> {
   claim if succeeds { result.size <= @lens.width * @lens.height }
 
   var rng = random.new(@step.seed)
-  disks = List.filled_by(count, index => {
-    @disk_at((F64(index) + 0.5) / F64(count), vec2(rng.float(), rng.float()))
-  })
-
+  grains = List.filled_by(count, _ => vec2(rng.float(), rng.float()))
+  disks = List.filled_by(count, index => @disk_at((F64(index) + 0.5) / F64(count), grains[index]))
   var low = disks[0].low(), high = disks[0].high()
   for disk in disks {
     low = low.min(disk.low())
