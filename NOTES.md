@@ -1,7 +1,7 @@
 # Notes
 
 ## Open questions
-- **Should `--stops` be able to burn out more pixels than `burn` allows?** Dividing white can do that, and rule 4 forbids it. Here rule 4 wins: white goes no lower than the least that keeps to `burn`. So a picture that's already at its share, as the campfire sample is, gets no brighter until `--burn` is raised too.
+None.
 
 ## Rules that must always hold
 1. A spark adds light only while the shutter is open.
@@ -24,11 +24,13 @@
 18. Turning `--stops` up never makes any pixel darker.
 19. `develop` gives exactly the photograph that `shoot` does, for the same counts and the same options.
 20. A partly hidden lens passes the share of the light that's clear, in focus or out, within the limit that README.md gives.
+21. Whenever `burn` holds the dial back, I'm told.
 
 ## Other rules that a user would notice
 - Time starts at 0 with no sparks in the air. To photograph a fire that's already burning, open the shutter later.
 - The exposure that the command chooses is never so bright that the average pixel passes a thirtieth of white, or the typical highlight passes twice white. `--stops` may brighten it past both.
 - `--stops N` divides the chosen white by 2 to the power N, exactly, and rounds up. It darkens no further than a white of 2^60, the most that the sensor counts. As without it, white is one more than that if pixels at 2^60 may not burn.
+- The line about `burn` comes only if N is above 0. Its number is never below 0.00, even where pixels at 2^60 hold white back at every setting.
 - The glow only moves light, and is reflected at the picture's edges. The raw counts have none, and there a ray's light reaches only the pixels next to where it lands.
 - A fraction of a count is counted by chance, in the same way on every run, so a faint, distant and very blurred spark keeps its light and color, and looks grainy.
 - Sparks don't light the solids. Only lamps and the sky do, and they're always on. Solids cast no shadows in the haze, and don't deflect the wind.

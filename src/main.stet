@@ -254,8 +254,21 @@ fn lacks_folder(target: Path) -> Bool {
 fn write_raw(raw: RawFile, out: Path?) { io.save_or_print(out, add => add(bytes.encode(raw))) }
 
 fn write_photo(raw: Sensor, burn: Percent, stops: Stops, out: Path?) {
+  // The user is told just when the dial was held back, and of the setting that it was held at.
+  claim if succeeds {
+    last photo.develop returned made and match made.held_at {
+      some(highest) => last io.print_error(line) returned _ and line == held_back_line(highest)
+      none => io.print_error.calls.size == 1
+    }
+  }
+
   picture = photo.develop(raw, burn, stops)
   io.save_or_print(out, add => add(picture.ppm()))
   burned = "{picture.burned_pixels()} of {picture.pixels.size} pixels burned out"
   io.print_error("white is {picture.white} counts, and {burned}")
+  if picture.held_at is some(highest) { io.print_error(held_back_line(highest)) }
+}
+
+fn held_back_line(stops: Stops) -> Text {
+  "burn held --stops back to {stops}; raise --burn to go further"
 }

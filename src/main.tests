@@ -416,8 +416,8 @@ fn write_case(parts: Str) {
 }
 
 // Returns the levels of the photograph that the command saves.
-fn expect_metered(command: Str, white: Int, burned: Int) -> List<u8> {
-  stderr = "white is {white} counts, and {burned} of 10000 pixels burned out\n"
+fn expect_metered(command: Str, white: Int, burned: Int, second_line: Str = "") -> List<u8> {
+  stderr = "white is {white} counts, and {burned} of 10000 pixels burned out\n{second_line}"
   expect run_command("{command} -o case.ppm") == CommandResult { stderr }
   picture = read_file_bytes("case.ppm") else panic("it was saved")
   expect picture.starts_with("P6\n100 100\n255\n") and picture.size == 15 + 30_000
@@ -446,10 +446,10 @@ test "an ember is brightened by a third of a stop" with scenarios {
 
 test "a fountain that burns its whole share can be darkened, but not brightened" with scenarios {
   fountain = `{"at": [0, 0.2, 0], "speed": 6, "fall_speed": 6}`
-  (stops, white, burned) = each(("-1", 27_005_323_680, 19), ("1", 13_502_661_840, 50))
   with_tool(() => {
     write_case("\"sources\": [{fountain}], \"solids\": [{level_ground}]")
-    _ = expect_metered("shoot case.json --stops {stops}", white, burned)
+    _ = expect_metered("shoot case.json --stops -1", 27_005_323_680, 19)
+    _ = expect_metered("shoot case.json --stops 1", 13_502_661_840, 50, held_back_to("0.00"))
   })
 }
 

@@ -40,18 +40,28 @@ pub fn white_point(light: [Counts], burn: Percent) -> White {
   protect_highlights(light, night_white(light), allowed_pixels(light.size, burn))
 }
 
+// `held_at` is the highest setting of the dial that `burn` allows, if it was turned past that.
+pub data Reading { white: White, held_at: Stops? }
+
 // Returns the white point that the exposure dial gives. It too burns at most `burn` percent.
-pub fn dialed_white(light: [Counts], burn: Percent, stops: Stops) -> White {
-  claim is_within(light.count(counts => reaches(counts, result)), light.size, burn)
-  claim if stops == 0 { result == white_point(light, burn) }
+pub fn dial(light: [Counts], burn: Percent, stops: Stops) -> Reading {
+  claim is_within(light.count(counts => reaches(counts, result.white)), light.size, burn)
+  claim if stops == 0 { result.white == white_point(light, burn) }
 
   // Only the highlights hold the dial back, and no more than they have to.
-  claim result >= divided(white_point(light, burn), stops)
-  claim result == divided(white_point(light, burn), stops)
-    or not is_within(light.count(counts => reaches(counts, result - 1)), light.size, burn)
+  claim result.white >= divided(white_point(light, burn), stops)
+  claim result.white == divided(white_point(light, burn), stops)
+    or not is_within(light.count(counts => reaches(counts, result.white - 1)), light.size, burn)
 
-  wanted = divided(white_point(light, burn), stops)
-  protect_highlights(light, wanted, allowed_pixels(light.size, burn))
+  // The reading says so just when they do.
+  claim (result.held_at is not none)
+    == (stops > 0 and result.white > divided(white_point(light, burn), stops))
+
+  chosen = white_point(light, burn)
+  wanted = divided(chosen, stops)
+  white = protect_highlights(light, wanted, allowed_pixels(light.size, burn))
+  is_held = stops > 0 and white > wanted
+  Reading { white, held_at: if is_held { last_setting(chosen, white, stops) } else { none } }
 }
 
 pub proof fn dialing_up_never_raises_white(
@@ -62,12 +72,49 @@ pub proof fn dialing_up_never_raises_white(
 ) {
   require low <= high
 
-  claim dialed_white(light, burn, high) <= dialed_white(light, burn, low)
+  claim dial(light, burn, high).white <= dial(light, burn, low).white
 
-  white = white_point(light, burn)
-  (darker, brighter) = (divided(white, low), divided(white, high))
-  if darker < brighter { more_still_covers(darker, brighter - 1, white, low, high) }
-  prove brighter <= darker
+  more_stops_divide_more(white_point(light, burn), low, high)
+}
+
+// Every setting above the one that's reported is held back, and no other is.
+pub proof fn held_at_is_the_highest(light: [Counts], burn: Percent, stops: Stops, other: Stops) {
+  claim if dial(light, burn, stops).held_at is some(highest) {
+    0 <= highest < stops and (dial(light, burn, other).held_at is not none) == (other > highest)
+  }
+
+  if dial(light, burn, stops).held_at is some(highest) {
+    chosen = white_point(light, burn)
+    if other > highest {
+      more_stops_divide_more(chosen, highest + 0.01, other)
+      prove dial(light, burn, other).white >= dial(light, burn, stops).white
+    } else {
+      more_stops_divide_more(chosen, other, highest)
+    }
+  }
+}
+
+// Returns the highest setting that takes the chosen white no lower than `least`, or else 0.
+fn last_setting(chosen: White, least: White, stops: Stops) -> Stops {
+  proved require stops > 0, divided(chosen, stops) returns _, divided(chosen, stops) < least
+
+  claim 0 <= result < stops
+  claim divided(chosen, result + 0.01) returns _ and divided(chosen, result + 0.01) < least
+  claim result == 0 or (divided(chosen, result) returns _ and divided(chosen, result) >= least)
+
+  var allowed: Stops = 0, too_high = stops
+  while allowed + 0.01 < too_high {
+    // The answer is always at least `allowed`, and below `too_high`.
+    invariant 0 <= allowed < too_high <= stops
+    invariant divided(chosen, too_high) returns _ and divided(chosen, too_high) < least
+    invariant allowed == 0
+      or (divided(chosen, allowed) returns _ and divided(chosen, allowed) >= least)
+
+    middle = Hundredths.units((allowed.units + too_high.units) / 2)
+    if divided(chosen, middle) >= least { allowed = middle } else { too_high = middle }
+  }
+
+  allowed
 }
 
 // Returns white / 2^stops, rounded up, or the most that the sensor can count if that's less.

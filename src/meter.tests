@@ -58,22 +58,35 @@ test "a fraction of a stop is exact where a float isn't" {
 }
 
 test "the dial may brighten a picture until it isn't night" {
-  expect dialed_white(List.filled(10, Counts { blue: 50 }), 0, 4) == 94
+  expect dial(List.filled(10, Counts { blue: 50 }), 0, 4).white == 94
 }
 
 test "the dial stops where too many pixels would burn, and no sooner" {
   light = night_with([700, 900, 800, 100])
-  expect dialed_white(light, 0.1, -1) == 1602
-  expect dialed_white(light, 0.1, each(0, 0.01, 8)) == 801
+  expect dial(light, 0.1, -1).white == 1602
+  expect dial(light, 0.1, each(0, 0.01, 8)).white == 801
 
   chosen = white_point(light, 0.3)
-  expect dialed_white(light, 0.3, 1) == chosen.ceil_div(2)
-  expect dialed_white(light, 0.3, 2) == 101
-  expect dialed_white(light, 0.4, 8) == 2
+  expect dial(light, 0.3, 1).white == chosen.ceil_div(2)
+  expect dial(light, 0.3, 2).white == 101
+  expect dial(light, 0.4, 8).white == 2
 }
 
 test "the dial darkens no further than the sensor counts, unless that would burn" {
-  expect dialed_white(night_with([1 << 59]), 0, -8) == 1 << 60
-  expect dialed_white(night_with([1 << 60]), 0.1, -8) == 1 << 60
-  expect dialed_white(night_with([1 << 60]), 0, each(-8, 0, 8)) == (1 << 60) + 1
+  expect dial(night_with([1 << 59]), 0, -8).white == 1 << 60
+  expect dial(night_with([1 << 60]), 0.1, -8).white == 1 << 60
+  expect dial(night_with([1 << 60]), 0, each(-8, 0, 8)).white == (1 << 60) + 1
+}
+
+test "the reading gives the highest setting, only if the dial was turned past it" {
+  even = List.filled(10, Counts { blue: 1_000_000 })
+  expect dial(even, 0, each(4.91, 8)).held_at == 4.9
+  expect dial(even, 0, each(-8, 0, 4.9)).held_at is none
+  expect dial(even, 100, 8).held_at is none
+  expect dial(night_with([]), 0, 8).held_at is none
+}
+
+test "a picture at the sensor's limit is held at 0, and only when it's brightened" {
+  expect dial(night_with([1 << 60]), 0, 0.01).held_at == 0
+  expect dial(night_with([1 << 60]), 0, each(-1, 0)).held_at is none
 }

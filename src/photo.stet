@@ -1,6 +1,6 @@
 // Develops raw counts into a picture.
 import ./halo
-import ./meter { Percent, Stops, White }
+import ./meter { Percent, Reading, Stops, White }
 import ./sensor { Count, Sensor, Side }
 
 // How strongly the highlights are compressed, as film's are, to leave room for the dull sparks.
@@ -12,7 +12,14 @@ const nudge = 1e-14
 
 pub data Pixel { red: u8, green: u8, blue: u8 }
 
-pub data Photo { width: Side, height: Side, white: White, pixels: List<Pixel> }
+// `white` and `held_at` are the meter's reading.
+pub data Photo {
+  width: Side,
+  height: Side,
+  white: White,
+  held_at: Stops? = none,
+  pixels: List<Pixel>,
+}
 
 spec fn is_burned(pixel: Pixel) -> Bool { max(pixel.red, max(pixel.green, pixel.blue)) == 255 }
 
@@ -24,17 +31,18 @@ pub fn develop(raw: Sensor, burn: Percent, stops: Stops = 0) -> Photo {
   claim result.width == raw.width and result.height == raw.height
   claim result.pixels.size == raw.width * raw.height
   claim result.keeps_to(burn)
-  claim result.white == meter.dialed_white(halo.with_halos(raw), burn, stops)
+  claim result.white == meter.dial(halo.with_halos(raw), burn, stops).white
+  claim result.held_at == meter.dial(halo.with_halos(raw), burn, stops).held_at
 
   light = halo.with_halos(raw)
-  white = meter.dialed_white(light, burn, stops)
+  Reading { white, held_at } = meter.dial(light, burn, stops)
   pixels = light.map(counts => Pixel {
     red: level(counts.red, white, stops),
     green: level(counts.green, white, stops),
     blue: level(counts.blue, white, stops),
   })
 
-  Photo { width: raw.width, height: raw.height, white, pixels }
+  Photo { width: raw.width, height: raw.height, white, held_at, pixels }
 }
 
 // 255 is kept for counts that reach white, so rounding never burns a pixel that the meter saved.

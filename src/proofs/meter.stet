@@ -27,3 +27,12 @@ proof fn no_stops_just_compare(count: Int, white: Int) {
   if count < white { power_grows(count, white, 100) }
   if white < count { power_grows(white, count, 100) }
 }
+
+proof fn more_stops_divide_more(white: White, low: Stops, high: Stops) {
+  require low <= high
+
+  claim divided(white, high) <= divided(white, low)
+
+  (darker, brighter) = (divided(white, low), divided(white, high))
+  if darker < brighter { more_still_covers(darker, brighter - 1, white, low, high) }
+}
