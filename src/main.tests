@@ -694,3 +694,23 @@ test "whenever burn holds the dial back, I'm told how far it can go" (
 fn asked_for(chosen: Int, stops: Stops) -> Int {
   (F64(chosen) / F64(2).pow(F64(stops.units) / 100.0)).ceil().to_int() else panic("it's small")
 }
+
+test "sheets and a look_at that are written 1 mm apart are accepted" with scenarios {
+  camera = `"at": [0, 0, -2.001], "look_at": [0, 0, -2], "focus": 5`
+  sheets = `{"shape": "beam", "from": [0, 0, 1], "to": [0, 0, 1.001], "width": 1, "depth": 1}, `
+    + `{"shape": "girder", "from": [2, 0, 0], "to": [2.001, 0, 0], "width": 1, "depth": 1}, `
+    + `{"shape": "pole", "from": [0, 9000.004, 0], "to": [0, 9000.005, 0], "radius": 1}`
+  with_tool(() => {
+    write_view(camera, `"sky": {}`, sheets)
+    expect_to_say("shoot case.json -o case.ppm", "white is 1 counts")
+  })
+}
+
+test "a sheet of 0.999 mm is refused" with scenarios {
+  sheet = `{"shape": "beam", "from": [0, 0, 1], "to": [0, 0, 1.000999], "width": 1, "depth": 1}`
+  with_tool(() => {
+    write_view(wide_open, `"sky": {}`, sheet)
+    expect run_command("shoot case.json -o case.ppm")
+      == refused(`case.json:1: "solids[0]": its ends must be at least 1 mm apart`)
+  })
+}
