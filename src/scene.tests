@@ -1,3 +1,4 @@
+import random
 import ./flight { Step }
 import ./space { vec }
 
@@ -139,4 +140,30 @@ test "a field that's left out has the default that README.md gives" {
     }
     """
   expect read(short) == read(full)
+}
+
+// Returns a scene for each part that has two points, which are given in nanometers.
+fn scenes_with(one: [Int], other: [Int]) -> List<Text> {
+  [from, to] = [one, other].map(point => "[{point[0]}e-9, {point[1]}e-9, {point[2]}e-9]")
+    else panic("there are two")
+  solids = [
+    `"shape": "beam", "width": 1, "depth": 1`,
+    `"shape": "girder", "width": 1, "depth": 1`,
+    `"shape": "pole", "radius": 1`,
+  ].map(solid => bare.replace("}}", "}, \"solids\": [\{{solid}, \"from\": {from}, \"to\": {to}}]}"))
+  solids + ["\{\"camera\": \{\"at\": {from}, \"look_at\": {to}}}"]
+}
+
+test "points that are written 1 mm apart are accepted anywhere, and 0.999 mm never" (seed: u32) {
+  var rng = random.new(seed), way = each([1000, 0, 0], [600, 800, 0], [360, 480, 800])
+  rng.shuffle(edit way)
+  millimeters = each(3, 3000, 10_000_000)
+  one = List.filled_by(3, _ => rng.between(-millimeters, millimeters - 1) * 1_000_000)
+  for file in scenes_with(one, List.filled_by(3, axis => one[axis] + way[axis] * 1000)) {
+    expect read(file).world().lens.focus > 0.0
+  }
+
+  for file in scenes_with(one, List.filled_by(3, axis => one[axis] + way[axis] * 999)) {
+    expect read(file) fails json.Error { .. }
+  }
 }
