@@ -49,4 +49,5 @@ None.
 - A raw file keeps its scene's `burn`, and a sum keeps the least of its parts'. `develop` uses that unless it's given `--burn`. A file of the first version has none, and gets 0.5%.
 - An output that's also an input is refused, and a saved file is never left half written.
 - The check before an exposure makes and changes no file, so other trouble shows only at the save: a full disk, a folder that can't be written, or an output that's a link into a missing folder.
+- The ends of a beam, a girder or a pole, and a camera's `at` and `look_at`, must be at least 1 mm apart as they're written, wherever they are.
 - A field that a scene shouldn't have, or a number outside its range, is refused. The ranges keep the arithmetic exact or finite: 16,384 pixels a side, 10 km, a day for each time, 30 seconds for a spark's life, and 100,000 sparks a second from a source.
