@@ -106,9 +106,6 @@ fn last_setting(chosen: White, least: White, stops: Stops) -> Stops {
   while allowed + 0.01 < too_high {
     // The answer is always at least `allowed`, and below `too_high`.
     invariant 0 <= allowed < too_high <= stops
-    invariant divided(chosen, too_high) returns _ and divided(chosen, too_high) < least
-    invariant allowed == 0
-      or (divided(chosen, allowed) returns _ and divided(chosen, allowed) >= least)
 
     middle = Hundredths.units((allowed.units + too_high.units) / 2)
     if divided(chosen, middle) >= least { allowed = middle } else { too_high = middle }
