@@ -1,6 +1,5 @@
 // How much of each pixel in one row a disk covers, and where. Lengths are in pixels, right and down
 // from the disk's center.
-import arrays
 import ./sources { Share }
 
 // A place within a pixel, from its top left corner.
@@ -29,8 +28,12 @@ pub fn DiskRow.cover(self, left: F64, chance: Spot) -> Cover? {
   if -@inner <= left <= @inner - 1.0 { return Cover { area: 1.0, spot: chance } }
 
   // The pieces of the chords that cross the pixel are laid end to end, and chance picks a place.
-  starts = arrays.map(@half_chords, half => (-half - left).clamp(0.0, 1.0))
-  ends = arrays.map(@half_chords, half => (half - left).clamp(0.0, 1.0))
+  var starts = [0.0; chords], ends = [0.0; chords]
+  for chord, half in @half_chords {
+    starts[chord] = (-half - left).clamp(0.0, 1.0)
+    ends[chord] = (half - left).clamp(0.0, 1.0)
+  }
+
   length = ends.sum() - starts.sum()
   var rest = chance.x * length
   for chord in 0..chords {

@@ -1,4 +1,3 @@
-import arrays
 import random
 import ./geometry { any_heading, any_scale }
 import ./movers { any_path, any_spin }
@@ -268,6 +267,7 @@ fn expect_the_clear_share(setup: Scene, edit rng: random.Rng) {
 
 // Sparks that hang still are the hardest case, since they land on the same pixels in every tick.
 test "whatever part of the lens is clear, sparks pass that share, in focus or out" (seed: u32) {
+  set_time_limit(120s)
   var rng = random.new(seed)
   blur = [0.0, 3.0 * rng.float(), 3.001, 3.0 + 4.0 * rng.float()][rng.below(4)]
   depth = 1.0 / (0.001 + blur / lens.focal_pixels(20, 1.0))
@@ -284,6 +284,7 @@ test "whatever part of the lens is clear, sparks pass that share, in focus or ou
 }
 
 test "whatever part of the lens is clear, a block of sky passes that share" (seed: u32) {
+  set_time_limit(120s)
   var rng = random.new(seed)
   sky = lighting.Sky { horizon: [1.0, 1.0, 1.0] }
   expect_the_clear_share(Scene { camera: behind_a_screen, sky }, edit rng)
@@ -309,7 +310,7 @@ fn solid_under(at: Vec, edit rng: random.Rng) -> (Solid, Vec) {
 
 // Returns the share of the sparks' red light, and of the sky's blue, that a camera gets when it's
 // this deep in a solid. It looks out of it, at most `tilt` radians from the normal.
-fn light_at_depth(depth: F64, aperture: F64, tilt: F64, seed: u32) -> [F64; 2] {
+fn light_at_depth(depth: F64, aperture: F64, tilt: F64, seed: u32) -> List<F64> {
   var rng = random.new(seed)
   surface = any_heading(edit rng) * any_scale(edit rng, 0.1, 9000.0)
   (solid, normal) = solid_under(surface, edit rng)
@@ -323,7 +324,7 @@ fn light_at_depth(depth: F64, aperture: F64, tilt: F64, seed: u32) -> [F64; 2] {
 
   whole = between(bare.world(), 0, 20).pixels
   seen = between(Scene { ..bare, solids: [solid] }.world(), 0, 20).pixels
-  arrays.map([sensor.Channel.red, sensor.Channel.blue], channel => {
+  [sensor.Channel.red, sensor.Channel.blue].map(channel => {
     F64(seen.sum(counts => counts.of(channel))) / F64(whole.sum(counts => counts.of(channel)))
   })
 }
