@@ -30,9 +30,10 @@ pub fn counts_each_second(world: World) -> List<Counts> {
   width = world.lens.width
   draft = parallel.filled_by(width * world.lens.height, pixel => sample(world, pixel, few_rays))
   parallel.filled_by(draft.size, pixel => {
-    light = if is_busy(draft, width, pixel) {
-      rays = if is_glimpse(draft, width, pixel) { most_rays } else { many_rays }
-      sample(world, pixel, rays).average
+    light = if is_glimpse(draft, width, pixel) {
+      sample(world, pixel, most_rays).average
+    } else if is_busy(draft, width, pixel) {
+      sample(world, pixel, many_rays).average
     } else {
       draft[pixel].average
     }
@@ -66,11 +67,12 @@ fn is_busy(draft: [Sample], width: Int, pixel: Int) -> Bool {
   })
 }
 
-// Whether the sky is seen around a pixel, but nowhere by every ray. The second search is wide
-// enough to leave out the dark side of a blurred edge.
+// Whether the sky is seen around a pixel, but nowhere by every ray. The first search is wide enough
+// that a patch of the draft can't miss it by chance, and the second leaves out the dark side of a
+// blurred edge.
 fn is_glimpse(draft: [Sample], width: Int, pixel: Int) -> Bool {
-  any_within(2, draft, width, pixel, near => near.sky_rays > 0)
-    and not any_within(8, draft, width, pixel, near => near.sky_rays == few_rays)
+  any_within(3, draft, width, pixel, near => near.sky_rays > 0)
+    and not any_within(10, draft, width, pixel, near => near.sky_rays == few_rays)
 }
 
 fn any_within(

@@ -42,7 +42,7 @@ test "just the pixels within two of a visible change get more rays" {
 
 test "a glimpse of the sky gets the most rays, unless there's open sky beside it" {
   var draft = List.filled(20, Sample { average: space.zero, sky_rays: 0 })
-  draft[9] = Sample { average: vec(0.0, 0.0, 0.75), sky_rays: 3 }
+  draft[11] = Sample { average: vec(0.0, 0.0, 0.75), sky_rays: 3 }
   draft[0] = Sample { average: vec(0.0, 0.0, 1.0), sky_rays: 4 }
-  for pixel in 0..20 { expect is_glimpse(draft, 20, pixel) == (9 <= pixel <= 11) }
+  for pixel in 0..20 { expect is_glimpse(draft, 20, pixel) == (11 <= pixel <= 14) }
 }
