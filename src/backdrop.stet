@@ -18,6 +18,7 @@ const visible_contrast = 0.06
 // Most rays miss a sky that's seen through a small part of the lens. With 5% of it clear, this many
 // keep the grain of a block of 20 by 20 pixels to 1.4%.
 const most_rays = 256
+const glimpse_share = 0.14  // With more of it clear, `many_rays` do about as well.
 
 // Adding this over and over spreads the rays evenly over a pixel.
 const stride = vec2(0.7548776662466927, 0.5698402909980532)
@@ -62,32 +63,35 @@ fn sample(world: World, pixel: Int, rays: Int) -> Sample {
 
 fn is_busy(draft: [Sample], width: Int, pixel: Int) -> Bool {
   own = draft[pixel].average
-  any_within(2, draft, width, pixel, near => {
-    (near.average - own).max_abs_component() > visible_contrast * own.max_abs_component()
+  var difference = 0.0
+  each_within(2, draft, width, pixel, near => {
+    difference = max(difference, (near.average - own).max_abs_component())
   })
+
+  difference > visible_contrast * own.max_abs_component()
 }
 
-// Whether the sky is seen around a pixel, but nowhere by every ray. The first search is wide enough
-// that a patch of the draft can't miss it by chance, and the second leaves out the dark side of a
-// blurred edge.
+// Whether a little of the sky is seen around a pixel. The first search is wide enough that a patch
+// of the draft can't miss it by chance, and the second leaves out the dark side of an edge.
 fn is_glimpse(draft: [Sample], width: Int, pixel: Int) -> Bool {
-  any_within(3, draft, width, pixel, near => near.sky_rays > 0)
-    and not any_within(10, draft, width, pixel, near => near.sky_rays == few_rays)
+  draft[pixel].sky_rays < few_rays
+    and sky_share(3, draft, width, pixel) > 0.0
+    and sky_share(10, draft, width, pixel) < glimpse_share
 }
 
-fn any_within(
-  reach: Int,
-  draft: [Sample],
-  width: Int,
-  pixel: Int,
-  is_it: fn(Sample) -> Bool,
-) -> Bool {
+fn sky_share(reach: Int, draft: [Sample], width: Int, pixel: Int) -> F64 {
+  var sky_rays = 0, rays = 0
+  each_within(reach, draft, width, pixel, near => {
+    sky_rays += near.sky_rays
+    rays += few_rays
+  })
+
+  F64(sky_rays) / F64(rays)
+}
+
+fn each_within(reach: Int, draft: [Sample], width: Int, pixel: Int, visit: fn(Sample)) {
   (column, row) = (pixel % width, pixel / width)
   for y in max(row - reach, 0)..min(row + reach + 1, draft.size / width) {
-    for x in max(column - reach, 0)..min(column + reach + 1, width) {
-      if is_it(draft[y * width + x]) { return true }
-    }
+    for x in max(column - reach, 0)..min(column + reach + 1, width) { visit(draft[y * width + x]) }
   }
-
-  false
 }

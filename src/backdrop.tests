@@ -40,9 +40,9 @@ test "just the pixels within two of a visible change get more rays" {
   }
 }
 
-test "a glimpse of the sky gets the most rays, unless there's open sky beside it" {
-  var draft = List.filled(20, Sample { average: space.zero, sky_rays: 0 })
-  draft[11] = Sample { average: vec(0.0, 0.0, 0.75), sky_rays: 3 }
-  draft[0] = Sample { average: vec(0.0, 0.0, 1.0), sky_rays: 4 }
-  for pixel in 0..20 { expect is_glimpse(draft, 20, pixel) == (11 <= pixel <= 14) }
+test "a glimpse of the sky gets the most rays, and the edge of open sky doesn't" {
+  var draft = List.filled(40, Sample { average: space.zero, sky_rays: 0 })
+  for pixel in 0..10 { draft[pixel].sky_rays = 4 }
+  draft[25].sky_rays = 3
+  for pixel in 0..40 { expect is_glimpse(draft, 40, pixel) == (22 <= pixel <= 28) }
 }
