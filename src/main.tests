@@ -25,6 +25,59 @@ fn refused(message: Str) -> CommandResult {
   CommandResult { exit_code: 1, stderr: "sparks: {message}\n" }
 }
 
+const along_z = `"at": [0, 1, -4], "look_at": [0, 1, 0]`
+const level_ground = `{"shape": "ground"}`
+
+// Saves case.json, a scene of 100 by 100 pixels whose shutter is open for a second. Each part is
+// given without the braces or the brackets around it.
+fn write_case(
+  camera: Str = along_z,
+  sources: Str = "",
+  solids: Str = "",
+  sky: Str = "",
+  wind: Str = "",
+) {
+  dials = `"width": 100, "height": 100, "shutter": 1`
+  lists = "\"sources\": [{sources}], \"solids\": [{solids}]"
+  weather = "\"sky\": \{{sky}}, \"wind\": \{{wind}}"
+  write_file("case.json", "\{\"camera\": \{{camera}, {dials}}, {lists}, {weather}}")
+}
+
+// What `shoot` or `develop` says on standard error.
+data Report { white: Int, burned: Int, second_line: Text = "" }
+
+// `levels` is the PPM without its header.
+data Photograph { report: Report, levels: List<u8> }
+
+// Runs a `shoot` or a `develop` that has to succeed, and checks the form of its file and its
+// report.
+fn photograph_of(command: Str, width: Int = 100, height: Int = 100) -> Photograph {
+  outcome = run_command("{command} -o case.ppm")
+  expect outcome.exit_code == 0 and outcome.stdout == ""
+
+  (first_line, rest) = outcome.stderr.cut('\n')
+  [white, burned, _] =
+    first_line.words().filter_map(word => word.to_int()) else panic("it gives three numbers")
+  expect first_line == "white is {white} counts, and {burned} of {width * height} pixels burned out"
+
+  file = read_file_bytes("case.ppm") else panic("it was saved")
+  header = "P6\n{width} {height}\n255\n"
+  expect file.starts_with(header) and file.size == header.size + 3 * width * height
+  Photograph {
+    report: Report { white, burned, second_line: rest else panic("the first line ends") },
+    levels: file[header.size..],
+  }
+}
+
+fn shoot_case(options: Str = "") -> Report { photograph_of("shoot case.json {options}").report }
+
+fn Report.is_black(self) -> Bool { @white == 1 }
+
+// With this camera one pixel of a case may burn, and any sparks burn it.
+fn spotting(camera: Str) -> Text { camera + `, "burn": 0.01` }
+
+fn Report.shows_sparks(self) -> Bool { @burned == 1 }
+
 test "a scene gives the same photograph every time" with scenarios {
   with_tool(() => {
     picture = output_of("shoot scene.json")
@@ -220,9 +273,10 @@ test "a sum that the sensor can't count is refused" with scenarios {
   })
 }
 
+fn pinhole(view: Str) -> Text { spotting(view + `, "aperture": 0`) }
+
 // It looks down at the floor, from 0.93 to 1.47 m along x.
 const over_the_floor = `"at": [1.2, 1, 0.003], "look_at": [1.2, 0, 0.003], "view": 30`
-const level_ground = `{"shape": "ground"}`
 
 // Returns a source of heavy sparks, which leave along x at 4 to 10 m/s.
 fn grinder(settings: Str) -> Text {
@@ -230,52 +284,48 @@ fn grinder(settings: Str) -> Text {
     + "{settings}}"
 }
 
-type Shot = black | sparks
-
-// One pixel of this picture may burn, and any sparks burn it.
-fn expect_shot(shot: Shot, camera: Str, sources: Str, solids: Str, options: Str = "") {
-  dials = `"width": 100, "height": 100, "aperture": 0, "shutter": 1, "burn": 0.01`
-  write_file(
-    "case.json",
-    "\{\"camera\": \{{camera}, {dials}}, \"sources\": [{sources}], \"solids\": [{solids}]}",
-  )
-  outcome = run_command("shoot case.json -o case.ppm {options}")
-  expect outcome.exit_code == 0 and outcome.stdout == ""
-  expect outcome.stderr.contains(match shot {
-    :black => "white is 1 counts"
-    :sparks => "and 1 of 10000 pixels"
-  })
-}
-
 test "skimming sparks slide across the floor" with scenarios {
   source = grinder(`"at": [0, 0.002, 0], "stop": 0.02`)
-  with_tool(() => expect_shot(:sparks, over_the_floor, source, level_ground))
+  with_tool(() => {
+    write_case(pinhole(over_the_floor), source, level_ground)
+    expect shoot_case().shows_sparks()
+  })
 }
 
 test "sparks slide along a beam and fly on from its end" with scenarios {
   camera = `"at": [1.5, 0.9, -1], "look_at": [1.5, 0.9, 0], "view": 40`
   source = grinder(`"at": [0, 1.002, 0], "stop": 0.001, "bounce": 0`)
   beam = `{"shape": "beam", "from": [-1, 0.9, 0], "to": [1, 0.9, 0], "width": 0.4, "depth": 0.2}`
-  with_tool(() => expect_shot(:sparks, camera, source, beam))
+  with_tool(() => {
+    write_case(pinhole(camera), source, beam)
+    expect shoot_case().shows_sparks()
+  })
 }
 
 test "a thin wall stops sliding sparks" with scenarios {
   source = grinder(`"at": [0, 0.002, 0], "stop": 0.02, "bounce": 0`)
   wall = `{"shape": "beam", "from": [0.8, 5, -20], "to": [0.8, 5, 20], "width": 0.001, "depth": 10}`
-  with_tool(() => expect_shot(:black, over_the_floor, source, "{level_ground}, {wall}"))
+  with_tool(() => {
+    write_case(pinhole(over_the_floor), source, "{level_ground}, {wall}")
+    expect shoot_case().is_black()
+  })
 }
 
 test "sparks slide away from a source that lies on the ground and points along it" with scenarios {
   source = grinder(`"at": [0, 0, 0], "stop": 0.02`)
-  with_tool(() => expect_shot(:sparks, over_the_floor, source, level_ground))
+  with_tool(() => {
+    write_case(pinhole(over_the_floor), source, level_ground)
+    expect shoot_case().shows_sparks()
+  })
 }
 
 test "a source that's a millimeter under the ground is never seen" with scenarios {
   source = grinder(`"at": [0, -0.001, 0], "stop": 0.02`)
-  with_tool(() => expect_shot(:black, over_the_floor, source, level_ground))
+  with_tool(() => {
+    write_case(pinhole(over_the_floor), source, level_ground)
+    expect shoot_case().is_black()
+  })
 }
-
-const along_z = `"at": [0, 1, -4], "look_at": [0, 1, 0]`
 
 // Returns a source of still sparks, which each last a millisecond.
 fn pinpoint(settings: Str) -> Text {
@@ -284,17 +334,26 @@ fn pinpoint(settings: Str) -> Text {
 
 test "a ninth source is seen, after eight that are behind the camera" with scenarios {
   sources = `{"at": [0, 1, -9], "rate": 1}, `.repeat(8) + pinpoint(`"at": [0.11, 1.07, 0]`)
-  with_tool(() => expect_shot(:sparks, along_z, sources, ""))
+  with_tool(() => {
+    write_case(pinhole(along_z), sources)
+    expect shoot_case().shows_sparks()
+  })
 }
 
 test "a dull spark is seen, and so is one that's a kilometer away" with scenarios {
   source = pinpoint(each(`"at": [0.11, 1.07, 0], "heat": 0.05`, `"at": [27, 18, 1000]`))
-  with_tool(() => expect_shot(:sparks, along_z, source, ""))
+  with_tool(() => {
+    write_case(pinhole(along_z), source)
+    expect shoot_case().shows_sparks()
+  })
 }
 
 test "a heat of exactly 0 gives no light" with scenarios {
   source = pinpoint(`"at": [0.11, 1.07, 0], "heat": 0, "brightness": 1000`)
-  with_tool(() => expect_shot(:black, along_z, source, ""))
+  with_tool(() => {
+    write_case(pinhole(along_z), source)
+    expect shoot_case().is_black()
+  })
 }
 
 // Returns a camera that looks along z at this point, from a meter away.
@@ -305,14 +364,18 @@ fn close_up(x: F64, y: F64) -> Text {
 test "sparks bounce up from a torch that lies on the ground and points into it" with scenarios {
   source = `{"at": [0, 0, 0], "toward": [0, -1, 0], "spread": 0, "speed": 10, "rate": 1000, `
     + `"stop": 0.003, "fall_speed": 1000, "split": 0}`
-  with_tool(() => expect_shot(:sparks, close_up(0.0, 0.1), source, level_ground))
+  with_tool(() => {
+    write_case(pinhole(close_up(0.0, 0.1)), source, level_ground)
+    expect shoot_case().shows_sparks()
+  })
 }
 
 test "a hammer is dark for the whole of a rest, and lit as a beat begins" with scenarios {
   source = pinpoint(`"at": [0, 0, 0], "pulse": {"on": 0.02, "off": 0.23}, "start": 0.1`)
   with_tool(() => {
-    expect_shot(:black, close_up(0.001, 0.001), source, "", "--open 0.37 --shutter 0.23")
-    expect_shot(:sparks, close_up(0.001, 0.001), source, "", "--open 0.6 --shutter 0.001")
+    write_case(pinhole(close_up(0.001, 0.001)), source)
+    expect shoot_case("--open 0.37 --shutter 0.23").is_black()
+    expect shoot_case("--open 0.6 --shutter 0.001").shows_sparks()
   })
 }
 
@@ -341,23 +404,31 @@ test "a stroke keeps the scene's clock, and is seen after it has gone through a 
   )
   ball = `{"shape": "ball", "at": [1, 0, 0], "radius": 0.3}`
   with_tool(() => {
-    expect_shot(:sparks, close_up(2.001, 1.0), source, ball, "--open 2.99 --shutter 0.02")
-    expect_shot(:black, close_up(2.001, 1.0), source, ball, "--shutter 2.8")
-    expect_shot(:black, along_z, source, ball, "--open 1.351 --shutter 0.298")
+    write_case(pinhole(close_up(2.001, 1.0)), source, ball)
+    expect shoot_case("--open 2.99 --shutter 0.02").shows_sparks()
+    expect shoot_case("--shutter 2.8").is_black()
+    write_case(pinhole(along_z), source, ball)
+    expect shoot_case("--open 1.351 --shutter 0.298").is_black()
   })
 }
 
 test "a fast source draws a line within one millisecond" with scenarios {
   source = `{"path": [{"time": 0, "at": [0, 0, 0]}, {"time": 0.001, "at": [0.9, 0, 0]}], `
     + `"carry": 0, "speed": 0, "rate": 50000, "life": 0.001, "split": 0}`
-  with_tool(() => expect_shot(:sparks, close_up(0.25, 0.001), source, "", "--shutter 0.001"))
+  with_tool(() => {
+    write_case(pinhole(close_up(0.25, 0.001)), source)
+    expect shoot_case("--shutter 0.001").shows_sparks()
+  })
 }
 
 test "a path may run along the ground, and point into it" with scenarios {
   source = pinpoint(
     `"path": [{"time": 0, "at": [0, 0, 0]}, {"time": 1, "at": [2, 0, 0]}], "toward": [0, -1, 0]`
   )
-  with_tool(() => expect_shot(:sparks, over_the_floor, source, level_ground))
+  with_tool(() => {
+    write_case(pinhole(over_the_floor), source, level_ground)
+    expect shoot_case().shows_sparks()
+  })
 }
 
 test "a path or a carry that makes no sense is refused" with scenarios {
@@ -383,13 +454,19 @@ test "a wheel throws its sparks along +x after a quarter of a turn" with scenari
   source = `{"at": [0, 0, 0], "spin": {"arm": [0, 1, 0], "axis": [0, 0, 1], "turns": 1}, `
     + `"carry": 0, "toward": [0, 1, 0], "spread": 0, "speed": 10, "rate": 1000, `
     + `"start": 0.25, "stop": 0.251, "fall_speed": 1000, "split": 0}`
-  with_tool(() => expect_shot(:sparks, close_up(1.5, 0.0), source, ""))
+  with_tool(() => {
+    write_case(pinhole(close_up(1.5, 0.0)), source)
+    expect shoot_case().shows_sparks()
+  })
 }
 
 test "whirled wool lets its sparks go along the tangent" with scenarios {
   source = `{"at": [0, 0, 0], "spin": {"arm": [0, 1, 0], "axis": [0, 0, 1], "turns": 2}, `
     + `"speed": 0, "rate": 1000, "stop": 0.001, "fall_speed": 1000, "split": 0}`
-  with_tool(() => expect_shot(:sparks, close_up(2.0, 0.87), source, ""))
+  with_tool(() => {
+    write_case(pinhole(close_up(2.0, 0.87)), source)
+    expect shoot_case().shows_sparks()
+  })
 }
 
 test "a spin that makes no sense is refused" with scenarios {
@@ -406,50 +483,42 @@ test "a spin that makes no sense is refused" with scenarios {
   with_tool(() => expect_refusal(`"at": [0, 0, 0], "spin": ` + spin, ".spin{place}", reason))
 }
 
-const dusk = `"sky": {"horizon": [0.1, 0.2, 0.4], "zenith": [0.1, 0.2, 0.4]}, `
-  + `"solids": [{"shape": "ground"}]`
-
-// Saves case.json, a scene of 100 by 100 pixels with these parts.
-fn write_case(parts: Str) {
-  camera = "{along_z}, \"width\": 100, \"height\": 100, \"shutter\": 1"
-  write_file("case.json", "\{\"camera\": \{{camera}}, {parts}}")
-}
-
-// Returns the levels of the photograph that the command saves.
-fn expect_metered(command: Str, white: Int, burned: Int, second_line: Str = "") -> List<u8> {
-  stderr = "white is {white} counts, and {burned} of 10000 pixels burned out\n{second_line}"
-  expect run_command("{command} -o case.ppm") == CommandResult { stderr }
-  picture = read_file_bytes("case.ppm") else panic("it was saved")
-  expect picture.starts_with("P6\n100 100\n255\n") and picture.size == 15 + 30_000
-  copy picture[15..]
-}
+const even_sky = `"horizon": [0.1, 0.2, 0.4], "zenith": [0.1, 0.2, 0.4]`
 
 test "stops brighten and darken a sky, and 0 leaves it as it is" with scenarios {
   with_tool(() => {
-    write_case(dusk)
-    usual = expect_metered("shoot case.json", 3_561_146_098, 0)
-    expect expect_metered("shoot case.json --stops 0", 3_561_146_098, 0) == usual
-    bright = expect_metered("shoot case.json --stops 2", 890_286_525, 0)
+    write_case(solids: level_ground, sky: even_sky)
+    usual = photograph_of("shoot case.json")
+    expect usual.report == Report { white: 3_561_146_098, burned: 0 }
+    expect photograph_of("shoot case.json --stops 0") == usual
+
+    bright = photograph_of("shoot case.json --stops 2")
+    expect bright.report == Report { white: 890_286_525, burned: 0 }
+
     _ = output_of("expose case.json", "raw")
-    dim = expect_metered("develop raw --stops -1.5", 10_072_442_219, 0)
-    for channel in 0..3 { expect dim[channel] < usual[channel] < bright[channel] }
+    dim = photograph_of("develop raw --stops -1.5")
+    expect dim.report == Report { white: 10_072_442_219, burned: 0 }
+    for channel in 0..3 {
+      expect dim.levels[channel] < usual.levels[channel] < bright.levels[channel]
+    }
   })
 }
 
 test "an ember is brightened by a third of a stop" with scenarios {
   ember = pinpoint(`"at": [0, 1, 0]`)
   with_tool(() => {
-    write_case("\"sources\": [{ember}]")
-    _ = expect_metered("shoot case.json --stops 0.33", 8_212_206_579, 4)
+    write_case(sources: ember)
+    expect shoot_case("--stops 0.33") == Report { white: 8_212_206_579, burned: 4 }
   })
 }
 
 test "a fountain that burns its whole share can be darkened, but not brightened" with scenarios {
   fountain = `{"at": [0, 0.2, 0], "speed": 6, "fall_speed": 6}`
   with_tool(() => {
-    write_case("\"sources\": [{fountain}], \"solids\": [{level_ground}]")
-    _ = expect_metered("shoot case.json --stops -1", 27_005_323_680, 19)
-    _ = expect_metered("shoot case.json --stops 1", 13_502_661_840, 50, held_back_to("0.00"))
+    write_case(sources: fountain, solids: level_ground)
+    expect shoot_case("--stops -1") == Report { white: 27_005_323_680, burned: 19 }
+    expect shoot_case("--stops 1")
+      == Report { white: 13_502_661_840, burned: 50, second_line: held_back_to("0.00") }
   })
 }
 
@@ -500,30 +569,18 @@ const holed_plate =
 
 const wide_open = `"at": [0, 0, -4], "look_at": [0, 0, 0], "aperture": 0.14`
 
-// Saves case.json, a scene of 100 by 100 pixels with this camera, this light and these solids.
-fn write_view(camera: Str, light: Str, solids: Str) {
-  dials = `"width": 100, "height": 100, "shutter": 1`
-  write_file("case.json", "\{\"camera\": \{{camera}, {dials}}, {light}, \"solids\": [{solids}]}")
-}
-
-fn expect_to_say(command: Str, words: Str) {
-  outcome = run_command(command)
-  expect outcome.exit_code == 0 and outcome.stdout == "" and outcome.stderr.contains(words)
-}
-
 // Exposes case.json.
 fn red_counts(options: Str = "") -> List<F64> {
   raw = bytes.try_decode<RawFile>(output_of("expose case.json {options}")) else panic("it's whole")
   raw.sensor.pixels.map(counts => F64(counts.red))
 }
 
-const embers =
-  `"sources": [{"at": [0, 0, 0], "speed": 0.2, "fall_speed": 0.2, "split": 0, "life": 0.5}]`
+const embers = `{"at": [0, 0, 0], "speed": 0.2, "fall_speed": 0.2, "split": 0, "life": 0.5}`
 
 test "sharp embers are seen through a hole that's smaller than the lens" with scenarios {
   with_tool(() => {
-    write_view(wide_open + `, "burn": 0.01`, embers, holed_plate)
-    expect_to_say("shoot case.json -o case.ppm", "and 1 of 10000 pixels")
+    write_case(spotting(wide_open), embers, holed_plate)
+    expect shoot_case().shows_sparks()
   })
 }
 
@@ -534,25 +591,25 @@ test "a hole or a ball before the lens passes its share of the embers' light" wi
     (`{"shape": "ball", "at": [0, 0, -3.9], "radius": 0.025}`, "", 0.87),
   )
   with_tool(() => {
-    write_view(wide_open, embers, "")
+    write_case(wide_open, embers)
     whole = red_counts(options).sum()
-    write_view(wide_open, embers, solids)
+    write_case(wide_open, embers, solids)
     expect (red_counts(options).sum() / whole).is_near(share, min(share, 1.0 - share) / 10.0)
   })
 }
 
 test "the sky is seen through a hole that's smaller than the lens" with scenarios {
   with_tool(() => {
-    write_view(wide_open + `, "view": 10`, `"sky": {"horizon": [0.15, 0.3, 0.6]}`, holed_plate)
-    expect_to_say("shoot case.json -o case.ppm", "white is 2")
+    write_case(wide_open + `, "view": 10`, solids: holed_plate, sky: `"horizon": [0.15, 0.3, 0.6]`)
+    expect 20_000_000 <= shoot_case().white < 30_000_000
   })
 }
 
 test "a hole passes its share of the sky in every block of 20 by 20 pixels" with scenarios {
   with_tool(() => {
-    write_view(wide_open + `, "view": 5`, `"sky": {"horizon": [1, 1, 1]}`, "")
+    write_case(wide_open + `, "view": 5`, sky: `"horizon": [1, 1, 1]`)
     whole = red_counts()
-    write_view(wide_open + `, "view": 5`, `"sky": {"horizon": [1, 1, 1]}`, holed_plate)
+    write_case(wide_open + `, "view": 5`, solids: holed_plate, sky: `"horizon": [1, 1, 1]`)
     passed = red_counts()
     for block in 0..25 {
       pixels =
@@ -562,8 +619,8 @@ test "a hole passes its share of the sky in every block of 20 by 20 pixels" with
   })
 }
 
-const low_dusk = `"sky": {"horizon": [0.1, 0.2, 0.4]}`
-const overhead_sparks = `"sources": [{"at": [0, 1.5, 0], "life": 0.3}]`
+const low_dusk = `"horizon": [0.1, 0.2, 0.4]`
+const overhead_sparks = `{"at": [0, 1.5, 0], "life": 0.3}`
 
 fn low_camera(height: F64, aperture: F64) -> Text {
   "\"at\": [0, {height}, -4], \"look_at\": [0, 1, 0], \"aperture\": {aperture}"
@@ -571,36 +628,35 @@ fn low_camera(height: F64, aperture: F64) -> Text {
 
 test "a pinhole camera that lies on the ground sees the sky" with scenarios {
   with_tool(() => {
-    write_view(low_camera(0.0, 0.0), low_dusk, level_ground)
-    expect_to_say("shoot case.json -o case.ppm", "white is 175")
+    write_case(low_camera(0.0, 0.0), solids: level_ground, sky: low_dusk)
+    expect 1_750_000_000 <= shoot_case().white < 1_760_000_000
   })
 }
 
 test "on the ground, a pinhole gets all of the light, and a wider lens half" with scenarios {
-  light = each(low_dusk, overhead_sparks)
+  (sources, sky): (Text, Text) = each(("", low_dusk), (overhead_sparks, ""))
   (aperture, share) = each((0.0, 1.0), (0.000001, 0.5), (0.0001, 0.5), (0.03, 0.5))
   with_tool(() => {
-    write_view(low_camera(aperture + 0.000001, aperture), light, level_ground)
+    write_case(low_camera(aperture + 0.000001, aperture), sources, level_ground, sky)
     whole = red_counts().sum()
-    write_view(low_camera(0.0, aperture), light, level_ground)
+    write_case(low_camera(0.0, aperture), sources, level_ground, sky)
     expect (red_counts().sum() / whole).is_near(share, 0.02)
   })
 }
 
 test "a camera that's a millimeter under the ground sees nothing" with scenarios {
   with_tool(() => {
-    write_view(low_camera(-0.001, 0.0), "{low_dusk}, {overhead_sparks}", level_ground)
-    expect_to_say("shoot case.json -o case.ppm", "white is 1 counts")
+    write_case(low_camera(-0.001, 0.0), overhead_sparks, level_ground, low_dusk)
+    expect shoot_case().is_black()
   })
 }
 
-// Exposing this takes minutes.
-const slow_sparks =
-  `"wind": {"swirl": 1}, "sources": [{"at": [0, 1, 0], "rate": 100000, "life": 30}]`
+// In a swirling wind, exposing these takes minutes.
+const slow_sparks = `{"at": [0, 1, 0], "rate": 100000, "life": 30}`
 
 test "a mistyped output folder is reported at once" with scenarios {
   with_tool(() => {
-    write_case(slow_sparks)
+    write_case(sources: slow_sparks, wind: `"swirl": 1`)
     expect run_command("shoot case.json -o pictuers/slow.ppm") == CommandResult {
       exit_code: 2,
       stderr: "sparks: \"pictuers/slow.ppm\": no such file or folder\n",
@@ -608,9 +664,9 @@ test "a mistyped output folder is reported at once" with scenarios {
   })
 }
 
-// Exposing this fails, with exit code 1, so any other answer came before the exposure.
-const blinding_sparks = `"sources": [{"at": [0, 1, -3.98], "speed": 0, "rate": 100000, `
-  + `"life": 0.01, "brightness": 1000}]`
+// Exposing these fails, with exit code 1, so any other answer came before the exposure.
+const blinding_sparks =
+  `{"at": [0, 1, -3.98], "speed": 0, "rate": 100000, "life": 0.01, "brightness": 1000}`
 
 const too_bright = "a pixel has more light than the sensor can count"
 
@@ -623,7 +679,7 @@ test "an output with no folder, or that is one, is refused before the exposure" 
   command = each("shoot", "expose")
   out = each("no/a", "no/", "no/.", "no/../a", "d/no/a", "raw/a", "raw/", "d", "d/", "d/.", ".")
   with_tool(() => {
-    write_case(blinding_sparks)
+    write_case(sources: blinding_sparks)
     write_file("d/kept", "")
     write_file("raw", bytes.encode(RawFile { sensor: Sensor(1, 1), burn: 0 }))
     late = run_command("add raw -o {out}")
@@ -636,7 +692,7 @@ test "an output with no folder, or that is one, is refused before the exposure" 
 test "checking a good output makes no file, and leaves an old one alone" with scenarios {
   (command, out) = (each("shoot", "expose"), each("new", "d/new", "d/kept", "/dev/null"))
   with_tool(() => {
-    write_case(blinding_sparks)
+    write_case(sources: blinding_sparks)
     write_file("d/kept", "old")
     before = disk_contents()
     expect run_command("{command} case.json --aperture 0 -o {out}") == refused(too_bright)
@@ -653,25 +709,15 @@ test "a bad scene is reported before a bad output" with scenarios {
   })
 }
 
-const even_sky = `"sky": {"horizon": [0.1, 0.2, 0.4], "zenith": [0.1, 0.2, 0.4]}`
-
 fn held_back_to(stops: Str) -> Text {
   "burn held --stops back to {stops}; raise --burn to go further\n"
 }
 
 test "I'm told that an even sky can't be brightened by 8 stops" with scenarios {
   with_tool(() => {
-    write_case(even_sky)
-    expect_to_say("shoot case.json --stops 8 -o case.ppm", "burned out\n" + held_back_to("4.90"))
+    write_case(sky: even_sky)
+    expect shoot_case("--stops 8").second_line == held_back_to("4.90")
   })
-}
-
-// Returns the white that `develop` uses for the file raw, and what it says after its first line.
-fn developed_at(stops: Stops, burn: Percent) -> (Int, Text) {
-  outcome = run_command("develop raw --stops {stops} --burn {burn} -o out")
-  (first, rest) = outcome.stderr.cut('\n')
-  expect outcome.exit_code == 0
-  (first.words().get(2)?.to_int() else panic("it gives white"), rest else "")
 }
 
 test "whenever burn holds the dial back, I'm told how far it can go" (
@@ -683,11 +729,11 @@ test "whenever burn holds the dial back, I'm told how far it can go" (
   counts = Sensor.steady(6, 1, rates, shutter.Shutter(0, 1))
   with_tool(() => {
     write_file("raw", bytes.encode(RawFile { sensor: counts, burn }))
-    (chosen, _) = developed_at(0, burn)
-    (white, said) = developed_at(stops, burn)
+    chosen = photograph_of("develop raw --stops 0 --burn {burn}", 6, 1).report.white
+    report = photograph_of("develop raw --stops {stops} --burn {burn}", 6, 1).report
     var most: Stops = 8
-    while most > 0 and asked_for(chosen, most) < white { most -= 0.01 }
-    expect said == if most < stops { held_back_to("{most}") } else { "" }
+    while most > 0 and asked_for(chosen, most) < report.white { most -= 0.01 }
+    expect report.second_line == if most < stops { held_back_to("{most}") } else { "" }
   })
 }
 
@@ -701,15 +747,15 @@ test "sheets and a look_at that are written 1 mm apart are accepted" with scenar
     + `{"shape": "girder", "from": [2, 0, 0], "to": [2.001, 0, 0], "width": 1, "depth": 1}, `
     + `{"shape": "pole", "from": [0, 9000.004, 0], "to": [0, 9000.005, 0], "radius": 1}`
   with_tool(() => {
-    write_view(camera, `"sky": {}`, sheets)
-    expect_to_say("shoot case.json -o case.ppm", "white is 1 counts")
+    write_case(camera, solids: sheets)
+    expect shoot_case().is_black()
   })
 }
 
 test "a sheet of 0.999 mm is refused" with scenarios {
   sheet = `{"shape": "beam", "from": [0, 0, 1], "to": [0, 0, 1.000999], "width": 1, "depth": 1}`
   with_tool(() => {
-    write_view(wide_open, `"sky": {}`, sheet)
+    write_case(wide_open, solids: sheet)
     expect run_command("shoot case.json -o case.ppm")
       == refused(`case.json:1: "solids[0]": its ends must be at least 1 mm apart`)
   })
