@@ -1,6 +1,6 @@
 // What --stops does to white, and what's said when `burn` holds it back.
 import bytes
-import server/scenarios { write_file }
+import server/scenarios { run_command, write_file }
 import ../main {
   Report, level_ground, output_of, photograph_of, pinpoint, shoot_case, with_tool, write_case,
 }
@@ -27,6 +27,15 @@ test "stops brighten and darken a sky, and 0 leaves it as it is" with scenarios 
     for channel in 0..3 {
       expect dim.levels[channel] < usual.levels[channel] < bright.levels[channel]
     }
+  })
+}
+
+test "half a stop gives an even sky known levels" with scenarios {
+  with_tool(() => {
+    write_case(sky: even_sky)
+    outcome = run_command("shoot case.json --width 2 --height 1 --stops 0.5")
+    expect outcome.exit_code == 0 and outcome.stdout == "P6\n2 1\n255\n<Tq<Tq"
+    expect outcome.stderr.ends_with("and 0 of 2 pixels burned out\n")
   })
 }
 

@@ -1,8 +1,8 @@
 // Exposing, adding and developing raw files, and those that can't be used.
 import bytes
 import codec
-import server/scenarios { run_command, write_file }
-import ../main { output_of, refused, with_tool }
+import server/scenarios { read_file_bytes, run_command, write_file }
+import ../main { output_of, photograph_of, refused, with_tool }
 import ../raw_file { RawFile }
 import ../sensor { Sensor }
 
@@ -15,6 +15,45 @@ test "back-to-back raw files add up to the long one, and develop as it's shot" w
     expect output_of("add first second", "sum") == long
     expect output_of("develop sum") == output_of("shoot scene.json")
     expect output_of("develop sum --burn 0") == output_of("shoot scene.json --burn 0")
+  })
+}
+
+// It has a blur, a sky, a lamp, a wind, a column and solids.
+const loose_scene = """
+  \{
+    "seed": 7,
+    "camera": \{
+      "at": [0, 1, -4], "look_at": [0, 0.8, 0], "width": 100, "height": 100, "aperture": 0.5,
+      "focus": 2.5, "shutter": 1, "burn": 5
+    },
+    "sky": \{"horizon": [0.05, 0.1, 0.2], "zenith": [0.01, 0.02, 0.05], "haze": 0.005},
+    "lamps": [\{"at": [0, 0.4, 0], "color": [4, 2, 0.5]}],
+    "wind": \{"velocity": [0.5, 0, 0], "swirl": 1},
+    "columns": [\{"at": [0, 0, 0], "radius": 0.4, "height": 2, "lift": 3, "twist": 1}],
+    "sources": [\{"at": [0, 0, 0], "speed": 5, "spread": 80, "life": 1, "split": 0.3}],
+    "solids": [
+      \{"shape": "ground"},
+      \{"shape": "fir", "at": [0.6, 0, -1], "height": 1.5, "radius": 0.4},
+      \{"shape": "girder", "from": [-2, 0.6, -0.5], "to": [0, 1.2, -0.5], "width": 0.1, "depth": 0.2}
+    ]
+  }
+  """
+
+test "a full scene's parts add up to a known white, and to the stricter one's photograph"
+    with scenarios {
+  with_tool(() => {
+    write_file("loose.json", loose_scene)
+    write_file("strict.json", loose_scene.replace(`"burn": 5`, `"burn": 0`))
+    first = output_of("expose loose.json --shutter 0.4", "first.raw")
+    _ = output_of("expose strict.json --open 0.4 --shutter 0.6", "second.raw")
+    _ = output_of("add first.raw second.raw", "sum.raw")
+    developed = photograph_of("develop sum.raw --stops 1")
+    expect developed.report.white == 17_328_194_277 and developed.report.burned == 0
+    expect developed.levels == photograph_of("shoot strict.json").levels
+
+    expect run_command("add first.raw second.raw -o first.raw")
+      == refused("first.raw is an input, so it can't be the output too")
+    expect read_file_bytes("first.raw") == first
   })
 }
 

@@ -14,6 +14,15 @@ test "a mistake in a scene is reported with its line" with scenarios {
   })
 }
 
+test "a misspelled field is refused by its name" with scenarios {
+  with_tool(() => {
+    write_file("typo.json", `{"camera": {"at": [0, 1, -4], "look_at": [0, 1, 0], "shuter": 1}}`)
+    outcome = run_command("shoot typo.json -o typo.ppm")
+    expect outcome.exit_code == 1 and outcome.stdout == ""
+    expect outcome.stderr.contains("shuter isn't allowed here")
+  })
+}
+
 // The scene's second source has these fields, and `place` is the part of it that's at fault.
 fn expect_refusal(fields: Str, place: Str, reason: Str) {
   write_file("bad.json", small_scene.replace("}]", "}, \{{fields}}]"))

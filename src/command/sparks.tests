@@ -18,7 +18,7 @@ fn grinder(settings: Str) -> Text {
     + "{settings}}"
 }
 
-// In plain view
+// In plain view, or hidden
 
 test "a ninth source is seen, after eight that are behind the camera" with scenarios {
   sources = `{"at": [0, 1, -9], "rate": 1}, `.repeat(8) + pinpoint(`"at": [0.11, 1.07, 0]`)
@@ -41,6 +41,17 @@ test "a heat of exactly 0 gives no light" with scenarios {
   with_tool(() => {
     write_case(pinhole(along_z), source)
     expect shoot_case().is_black()
+  })
+}
+
+test "an upright wall is as wide as its width along x, and turns edge on if it leans that way"
+    with scenarios {
+  (lean, is_hidden) = each((0.0, true), (0.001, false))
+  wall =
+    `{"shape": "beam", "from": [0, 0, 0], "width": 3, "depth": 0.1, ` + "\"to\": [{lean}, 2, 0]}"
+  with_tool(() => {
+    write_case(sources: pinpoint(`"at": [1, 1, 1]`), solids: wall)
+    expect shoot_case().is_black() == is_hidden
   })
 }
 
