@@ -2,10 +2,8 @@
 import json { Json }
 import math { tau }
 import random
+import ./ranges { SignedSpeed, Speed }
 import ./space { Length, Point, Vec, vec, vec_of }
-
-pub type Speed = F64 where 0.0 <= it <= 1000.0, "must be 0 to 1000"
-pub type SignedSpeed = F64 where -1000.0 <= it <= 1000.0, "must be -1000 to 1000"
 
 pub data Wind {
   velocity: [SignedSpeed; 3] = [0.0, 0.0, 0.0],

@@ -1,6 +1,6 @@
 // How much of each pixel in one row a disk covers, and where. Lengths are in pixels, right and down
 // from the disk's center.
-import ./sources { Share }
+import ./ranges { Share }
 
 // A place within a pixel, from its top left corner.
 pub data Spot { x: Share, y: Share }

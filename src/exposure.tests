@@ -9,6 +9,7 @@ import ./space { Frame, Point, Vec }
 import ./air
 import ./lens
 import ./lighting
+import ./ranges
 
 type EarlyTick = Int where 0 <= it <= 300
 
@@ -221,7 +222,7 @@ test "the surface that sparks slide on hides none of their light" (seed: u32) {
 }
 
 test "a dull or distant spark adds light in each millisecond until it goes out" {
-  (at, heat): (Point, sources.Share) =
+  (at, heat): (Point, ranges.Share) =
     each(([-9999.0, -9999.0, -9999.0], 1e-9), ([10_000.0, 10_000.0, 10_000.0], 0.05))
   corner: Point = [-10_000.0, -10_000.0, -10_000.0]
   world = Scene {

@@ -7,9 +7,10 @@ import random
 import ./air { Air }
 import ./friction
 import ./obstacles { Obstacles }
+import ./ranges { Share }
 import ./shapes { Contact, Segment }
 import ./shutter { tick_seconds }
-import ./sources { Share, Spark }
+import ./sources { Spark }
 import ./space { Vec }
 
 // What a spark does during one tick.

@@ -175,7 +175,7 @@ test "a spark feels the air as it is at its own place and time" {
   expect ((last.path.to - last.path.from) * 1000.0 - drift).length() < 0.02
 }
 
-test "no spark or piece gets out of a room with thin walls" (seed: u64, speed: air.Speed) {
+test "no spark or piece gets out of a room with thin walls" (seed: u64, speed: ranges.Speed) {
   walls = walls_at(-1.0) + walls_at(1.0)
   room = Obstacles(walls.flat_map(wall => wall.shapes()))
   var rng = random.new(seed)

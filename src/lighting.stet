@@ -4,8 +4,8 @@
 import json { Json }
 import math { pi }
 import ./obstacles { Obstacles }
+import ./ranges { Brightness, Share }
 import ./shapes { Segment }
-import ./sources { Brightness, Share }
 import ./space { Length, Point, Vec, vec, vec_of }
 
 pub type Color = [Brightness; 3]

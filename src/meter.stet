@@ -2,9 +2,9 @@
 part proofs/meter
 
 import big
+import ./ranges { Thousandths }
 import ./sensor { Counts }
 
-pub type Thousandths = Decimal(3)
 pub type Percent = Thousandths where 0 <= it <= 100, "must be 0 to 100"
 pub type Hundredths = Decimal(2)
 pub type Stops = Hundredths where -8 <= it <= 8, "must be -8 to 8"

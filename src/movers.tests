@@ -2,7 +2,7 @@
 import random
 import ./geometry { any_heading, any_scale }
 import ./motion { Spin, Waypoint, Waypoints }
-import ./shutter { Thousandths }
+import ./ranges { Thousandths }
 import ./space { Point, Vec }
 
 pub fn point_of(at: Vec) -> Point { [at.x, at.y, at.z] }

@@ -1,11 +1,11 @@
 // Time, which passes in ticks of one millisecond, and the shutter.
+import ./ranges { Thousandths }
 
 pub const ticks_per_second = 1000
 pub const tick_seconds = 1.0 / F64(ticks_per_second)
 
 // This is how the user gives a time. Its `units` are ticks.
 pub type Seconds = Thousandths where 0 <= it <= 86_400, "must be 0 to 86400"
-pub type Thousandths = Decimal(3)
 
 // The shutter may open after a day, and stay open for another.
 pub const end_of_time = 2 * 86_400 * ticks_per_second

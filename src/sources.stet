@@ -1,9 +1,9 @@
 // Where sparks come from.
 import json { Json }
 import random
-import ./air { Speed }
 import ./motion { Fraction, Pose, Spin, Waypoints }
-import ./shutter { Seconds, Thousandths, Tick, ticks_per_second }
+import ./ranges { Brightness, Share, Speed, Thousandths }
+import ./shutter { Seconds, Tick, ticks_per_second }
 import ./space { Frame, Point, Vec, vec_of }
 
 pub const longest_life = 30 * ticks_per_second
@@ -11,8 +11,6 @@ pub const longest_life = 30 * ticks_per_second
 // A spark starts this far along its way, so that a source can lie right on a solid's surface.
 const head_start = 1e-4
 
-pub type Share = F64 where 0.0 <= it <= 1.0, "must be 0 to 1"
-pub type Brightness = F64 where 0.0 <= it <= 1000.0, "must be 0 to 1000"
 type Life = Thousandths where 0.001 <= it <= 30, "must be 0.001 to 30"
 type Rate = F64 where 0.0 <= it <= 100_000.0, "must be 0 to 100000"
 type Spread = F64 where 0.0 <= it <= 180.0, "must be 0 to 180"
