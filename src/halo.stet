@@ -1,7 +1,7 @@
 // Scatters a little of each pixel's light around it, as film does, so that bright places glow. It's
 // part of developing, and never touches the raw counts.
 import random
-import ./sensor { Count, Counts, Sensor }
+import ./sensor { Count, Counts, Sensor, max_count }
 import ./shutter { Shutter }
 import ./space { Vec, vec }
 
@@ -27,7 +27,7 @@ pub fn with_halos(raw: Sensor) -> List<Counts> {
 }
 
 // A mix of counts can be outside their range only by a rounding error.
-fn whole(mix: F64) -> Count { mix.to_int_clamped(0, 1 << 60) }
+fn whole(mix: F64) -> Count { mix.to_int_clamped(0, max_count) }
 
 // One round makes a diamond, and two make nearly a circle.
 fn blurred(take light: List<Vec>, width: Int, height: Int, reach: F64) -> List<Vec> {
@@ -84,7 +84,7 @@ test "a glow of less than half a count isn't rounded away" {
 }
 
 test "an even picture stays as it is" {
-  raw = Sensor.steady(3, 50, List.filled(150, Counts { green: 7, blue: 1 << 60 }), Shutter(0, 1))
+  raw = Sensor.steady(3, 50, List.filled(150, Counts { green: 7, blue: max_count }), Shutter(0, 1))
   expect with_halos(raw) == raw.pixels
 }
 

@@ -3,12 +3,12 @@ part proofs/meter
 
 import big
 import ./ranges { Thousandths }
-import ./sensor { Counts }
+import ./sensor { Counts, max_count }
 
 pub type Percent = Thousandths where 0 <= it <= 100, "must be 0 to 100"
 pub type Hundredths = Decimal(2)
 pub type Stops = Hundredths where -8 <= it <= 8, "must be -8 to 8"
-pub type White = Int where 1 <= it <= (1 << 60) + 1
+pub type White = Int where 1 <= it <= max_count + 1
 
 pub const usual_burn: Percent = 0.5
 
@@ -116,16 +116,16 @@ fn last_setting(chosen: White, least: White, stops: Stops) -> Stops {
 
 // Returns white / 2^stops, rounded up, or the most that the sensor can count if that's less.
 fn divided(white: White, stops: Stops) -> White {
-  claim result <= 1 << 60
-  claim result == 1 << 60 or covers(result, white, stops)
+  claim result <= max_count
+  claim result == max_count or covers(result, white, stops)
   claim not covers(result - 1, white, stops)
-  claim if stops == 0 { result == min(white, 1 << 60) }
+  claim if stops == 0 { result == min(white, max_count) }
 
-  var too_low = 0, enough: White = 1 << 60
+  var too_low = 0, enough: White = max_count
   while too_low + 1 < enough {
     // The answer is always above `too_low`, and at most `enough`.
     invariant not covers(too_low, white, stops)
-    invariant enough == 1 << 60 or covers(enough, white, stops)
+    invariant enough == max_count or covers(enough, white, stops)
 
     middle = too_low + (enough - too_low) / 2
     if is_enough(middle, white, stops) { enough = middle } else { too_low = middle }
@@ -148,7 +148,7 @@ fn allowed_pixels(pixels: Size, burn: Percent) -> Size { Int(i128(pixels) * burn
 
 fn night_white(light: [Counts]) -> White {
   average = light.sum(counts => F64(peak(counts))) / F64(max(light.size, 1))
-  max(average * F64(night_contrast), typical_highlight(light) / 2.0).to_int_clamped(1, 1 << 60)
+  max(average * F64(night_contrast), typical_highlight(light) / 2.0).to_int_clamped(1, max_count)
 }
 
 // Returns the brightness at which most of the light is: a geometric mean, weighted by light. A few
@@ -171,7 +171,7 @@ fn protect_highlights(light: [Counts], wanted: White, allowed: Size) -> White {
   claim result == wanted or burned(light, result - 1) > allowed
 
   if burned(light, wanted) <= allowed { return wanted }
-  var too_low: White = wanted, safe: White = (1 << 60) + 1
+  var too_low: White = wanted, safe: White = max_count + 1
   while too_low + 1 < safe {
     // The answer is always above `too_low`, and at most `safe`.
     invariant too_low < safe and burned(light, safe) <= allowed < burned(light, too_low)

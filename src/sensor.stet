@@ -8,8 +8,14 @@ import ./space { Vec }
 // that a dull and distant spark still counts once it's spread over a disk.
 pub const counts_per_tick = 1e10
 
+// The most that one channel of a pixel can count.
+pub const max_count = 1 << 60
+
+// Other claims name the limit, so this keeps them to the one that README.md promises.
+claim max_count == Int(2).pow(60)
+
 pub type Side = Int where 1 <= it <= 16_384
-pub type Count = Int where 0 <= it <= 1 << 60
+pub type Count = Int where 0 <= it <= max_count
 pub type Channel = red | green | blue
 
 pub data Counts { red: Count = 0, green: Count = 0, blue: Count = 0 }
@@ -56,7 +62,7 @@ pub fn Counts.rounded(light: Vec, dither: F64) -> Counts {
   Counts { red: to_count(raised.x), green: to_count(raised.y), blue: to_count(raised.z) }
 }
 
-fn to_count(light: F64) -> Count { light.to_int(0, 1 << 60) else fail Overflow {} }
+fn to_count(light: F64) -> Count { light.to_int(0, max_count) else fail Overflow {} }
 
 fn Counts.plus(self, other: Counts) -> Counts {
   Counts {
