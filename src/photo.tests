@@ -29,6 +29,36 @@ test "an even picture keeps its color, on film's curve and then sRGB's" {
   expect develop(raw, 0) == Photo { width: 3, height: 2, white: 30_000, pixels }
 }
 
+// Film's curve and then sRGB's, from 0 to 255, with no rounding. It knows nothing of the dial.
+fn plain_level(count: Int, white: Int) -> F64 {
+  film = 4.0 * F64(count) / (F64(white) + 3.0 * F64(count))
+  255.0 * if film <= 0.0031308 { 12.92 * film } else { 1.055 * film.pow(1.0 / 2.4) - 0.055 }
+}
+
+// The reds rise through 12 stops, so that at any setting some are near the edge of a level.
+test "a pixel's level follows the white that was used, at any stops" (drawn: Stops, burn: Percent) {
+  rates = List.filled_by(300, at => Counts {
+    red: F64(2).pow(20.0 + F64(at) / 25.0).to_int() else panic("it's small"),
+    green: 1000 * at * at,
+    blue: 1000 * at,
+  })
+
+  raw = Sensor.steady(300, 1, rates, Shutter(0, 1))
+  picture = develop(raw, burn, each(-8, 8, drawn))
+  for at, counts in halo.with_halos(raw) {
+    Pixel { red, green, blue } = picture.pixels[at]
+    for (count, shown) in [(counts.red, red), (counts.green, green), (counts.blue, blue)] {
+      expected = if count >= picture.white {
+        255.0
+      } else {
+        min(plain_level(count, picture.white), 254.0)
+      }
+
+      expect F64(shown).is_near(expected, 0.5 + 1e-6)
+    }
+  }
+}
+
 test "a bright point glows in the photograph" {
   var raw = Sensor(41, 41)
   raw.collect([Hit { pixel: 20 * 41 + 10, counts: Counts { red: 1_000_000 } }])
