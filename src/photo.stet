@@ -6,10 +6,6 @@ import ./sensor { Count, Sensor, Side }
 // How strongly the highlights are compressed, as film's are, to leave room for the dull sparks.
 const shoulder = 3.0
 
-// The curve's rounding can dip by a level if a share grows by only a float's last digit, as it may
-// when the dial meets a limit. So each hundredth of a stop adds this much, which is past any dip.
-const nudge = 1e-14
-
 pub data Pixel { red: u8, green: u8, blue: u8 }
 
 // `white` and `held_at` are the meter's reading.
@@ -36,21 +32,28 @@ pub fn develop(raw: Sensor, burn: Percent, stops: Stops = 0) -> Photo {
 
   light = halo.with_halos(raw)
   Reading { white, held_at } = meter.dial(light, burn, stops)
+  nudge = nudge_past_rounding(stops)
   pixels = light.map(counts => Pixel {
-    red: level(counts.red, white, stops),
-    green: level(counts.green, white, stops),
-    blue: level(counts.blue, white, stops),
+    red: level(counts.red, white, nudge),
+    green: level(counts.green, white, nudge),
+    blue: level(counts.blue, white, nudge),
   })
 
   Photo { width: raw.width, height: raw.height, white, held_at, pixels }
 }
 
+// Returns a factor that's within 1e-11 of 1. It doesn't apply the dial, which is all in white. It
+// only keeps a pixel from getting darker as the dial goes up: at a limit, white may move by just a
+// float's last digit, and the curve's rounding can then dip by a level. So each hundredth of a stop
+// adds a trace of light that's past any such dip.
+fn nudge_past_rounding(stops: Stops) -> F64 { 1.0 + 1e-14 * F64(stops.units) }
+
 // 255 is kept for counts that reach white, so rounding never burns a pixel that the meter saved.
-fn level(count: Count, white: White, stops: Stops = 0) -> u8 {
+fn level(count: Count, white: White, nudge: F64 = 1.0) -> u8 {
   claim (result == 255) == (count >= white)
 
   if count >= white { return 255 }
-  share = F64(count) / F64(white) * (1.0 + nudge * F64(stops.units))
+  share = F64(count) / F64(white) * nudge
   compressed = share * (1.0 + shoulder) / (1.0 + shoulder * share)
   u8((to_srgb(compressed) * 255.0).round().to_int_clamped(0, 254))
 }

@@ -120,8 +120,8 @@ test "a hundredth of a stop gets past any dip in the curve, at every level" {
   counts = List.filled_by(65, at => edge + (at - 32) * (edge >> 53))
   for at, count in counts {
     for more in counts[at..] {
-      expect level(count, white, -0.01) <= level(more, white)
-      expect level(count, white) <= level(more, white, 0.01)
+      expect level(count, white, nudge_past_rounding(-0.01)) <= level(more, white)
+      expect level(count, white) <= level(more, white, nudge_past_rounding(0.01))
     }
   }
 }
