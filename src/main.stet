@@ -232,23 +232,28 @@ fn add_raws(files: Raws, out: Path?) -> RawFile {
 
 // Fails as saving would, if the output is a folder or its folder is missing.
 fn check_output(out: Path?) {
-  target = out else return
-  is_hopeless = if io.stat(target) is some(found) {
-    found.kind is :folder
-  } else {
-    lacks_folder(target)
-  }
+  if out is some(target) and cannot_be_a_file(target) { fail_as_saving_would(target) }
+}
 
-  // The save gives its own reason, and it does so before it makes a file or asks for any bytes.
-  if is_hopeless {
-    io.save_or_print(target, _ => fail io.error(target, :missing))
-  }
+fn cannot_be_a_file(target: Path) -> Bool {
+  if io.stat(target) is some(found) { return found.kind is :folder }
+  lacks_folder(target) or is_spelled_as_a_folder(target)
 }
 
 // The limits list only the output, so its folder can be opened for its sake, but not looked up.
 fn lacks_folder(target: Path) -> Bool {
   FileInfo.open_parent(target, :read) is :failed(:missing | :not_folder | :invalid)
-    or target.display().ends_with("/")
+}
+
+// No file can be saved as "new/". `lacks_folder` misses that, since it takes the name for "new",
+// whose folder is there.
+fn is_spelled_as_a_folder(target: Path) -> Bool { target.display().ends_with("/") }
+
+// The save's message depends on how the path is spelled and on its links, so the way to get the
+// same one is to begin a save. It refuses such a path before it makes a file or asks for any bytes.
+// If it does ask, as it might if a folder has just been made, failing leaves nothing saved.
+fn fail_as_saving_would(target: Path) {
+  io.save_or_print(target, _ => fail io.error(target, :missing))
 }
 
 fn write_raw(raw: RawFile, out: Path?) { io.save_or_print(out, add => add(bytes.encode(raw))) }
