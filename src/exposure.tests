@@ -1,5 +1,5 @@
 import random
-import ./geometry { any_heading, any_scale }
+import ./geometry { any_heading, any_scale, point_of }
 import ./movers { any_path, any_spin }
 import ./obstacles { Obstacles }
 import ./scene { Scene }
@@ -290,8 +290,6 @@ test "whatever part of the lens is clear, a block of sky passes that share" (see
   sky = lighting.Sky { horizon: [1.0, 1.0, 1.0] }
   expect_the_clear_share(Scene { camera: behind_a_screen, sky }, edit rng)
 }
-
-fn point_of(v: Vec) -> Point { [v.x, v.y, v.z] }
 
 // Returns each kind of surface in turn, as a solid that touches this point, and its normal there.
 fn solid_under(at: Vec, edit rng: random.Rng) -> (Solid, Vec) {

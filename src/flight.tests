@@ -1,26 +1,11 @@
 import ./air { Wind }
-import ./geometry { any_heading, any_scale, holds, point_in }
+import ./embers {
+  ember, ground, groove, open_space, point_on, skimming, slab, still_air, velocity_of,
+}
+import ./geometry { any_heading, any_scale, holds }
 import ./shapes { Block, Cone, Shape }
 import ./solids { Bar, Fir, Solid }
 import ./space { Frame, Point, vec, vec_of }
-
-const ember = Spark {
-  now: 100,
-  dies: 1100,
-  position: vec(0.0, 1.0, 0.0),
-  velocity: space.zero,
-  heat: 1.0,
-  power: 1.0,
-  fall_speed: 1000.0,
-  bounce: 0.5,
-  split: 0.0,
-  flicker: 0.0,
-  seed: 1,
-}
-
-fn still_air() -> Air { Air(Wind {}, [], 1) }
-fn open_space() -> Obstacles { Obstacles([]) }
-fn ground() -> Obstacles { Obstacles(Solid.ground(solids.Ground {}).shapes()) }
 
 test "a heavy spark falls as gravity says, in one unbroken line, and cools" {
   steps = follow(ember, still_air(), open_space())
@@ -192,19 +177,11 @@ test "no spark or piece gets out of a room with thin walls" (seed: u64, speed: r
 fn expect_to_stay_outside(solid: Solid, seed: u64) {
   var rng = random.new(seed)
   parts = solid.shapes()
-  obstacles = Obstacles(parts)
 
-  // The spark starts just outside, where a line from far away meets the solid.
+  // The spark starts just outside.
   heading = any_heading(edit rng)
-  target = if solid is :ground(floor) {
-    vec(0.0, floor.level - 1.0, 0.0)
-  } else {
-    point_in(parts[rng.below(parts.size)], edit rng)
-  }
-
-  line = Segment { from: target - heading * 1e5, to: target }
-  meeting = obstacles.first_contact(line) else panic("the line ends inside")
-  position = line.at(meeting.fraction) - heading * 0.002
+  (at, _) = point_on(solid, parts, heading, edit rng)
+  position = at - heading * 0.002
   spark = Spark {
     ..ember,
     dies: 120,  // This life is too short for a touch to shorten.
@@ -214,7 +191,7 @@ fn expect_to_stay_outside(solid: Solid, seed: u64) {
     seed,
   }
 
-  steps = follow(spark, still_air(), obstacles)
+  steps = follow(spark, still_air(), Obstacles(parts))
   expect steps.size == if parts.any(shape => holds(shape, position)) { 0 } else { 20 }
   for step in steps {
     for tenth in 0..=10 {
@@ -249,18 +226,6 @@ fn walls_at(side: F64) -> List<Solid> {
     :beam(Bar { from: [-2.0, 0.0, side], to: [2.0, 0.0, side], width: 0.001, depth: 4.0 }),
   ]
 }
-
-// Returns a box whose top is a kilometer wide, and has its middle at this point.
-fn slab(at: Vec, frame: Frame) -> Shape {
-  :box(Block { center: at - frame.up * 5.0, frame, half_size: vec(500.0, 5.0, 500.0) })
-}
-
-// Returns an ember that's just over the ground, and moves along x.
-fn skimming(speed: F64) -> Spark {
-  Spark { ..ember, position: vec(0.0, 1e-6, 0.0), velocity: vec(speed, 0.0, 0.0) }
-}
-
-fn Step.velocity(self) -> Vec { (@path.to - @path.from) * 1000.0 }
 
 // Whether this step of an ember's is as hot as it would be if the ember had touched nothing.
 fn Step.has_usual_heat(self) -> Bool { @heat.is_near(F64(ember.dies - @tick) / 1000.0, 1e-9) }
@@ -310,7 +275,7 @@ test "a spark slides on any slope in any wind as a block does, and cools as usua
     expect i < steps.size and steps[i].has_usual_heat()
 
     // A spark's velocity changes up to a tick early.
-    change = max(change, (steps[i].velocity() - spark.velocity).length())
+    change = max(change, (velocity_of(steps[i]) - spark.velocity).length())
     expect (steps[i].path.to - place).length() < 1e-4 + change * 0.002
     expect 0.0 < (steps[i].path.to - vec_of(at)).dot(frame.up) < 2e-4
   }
@@ -324,19 +289,12 @@ test "a spark that lands slides on once its bounces have died away" (seed: u64) 
     ground(),
   )
   expect steps.size > 1000
-  expect (steps[500].velocity().x - steps[1000].velocity().x).is_near(1.5, 0.01)
+  expect (velocity_of(steps[500]).x - velocity_of(steps[1000]).x).is_near(1.5, 0.01)
 }
 
 test "a landing costs a twentieth of a spark's life, whether or not it bounces" {
   falling = Spark { ..skimming(8.0), velocity: vec(8.0, -9.0, 0.0), bounce: each(0.0, 0.001, 0.9) }
   expect follow(falling, still_air(), ground()).size == 1000 - 999 / 20
-}
-
-// Returns a groove along the x axis, whose sides slope at this angle.
-fn groove(tilt: F64) -> List<Shape> {
-  [-1.0, 1.0].map(side => {
-    slab(space.zero, Frame.facing(vec(0.0, tilt.sin(), side * tilt.cos())))
-  })
 }
 
 test "a spark slides along a groove of any angle, with the friction of both sides" (seed: u64) {
@@ -362,7 +320,7 @@ test "a spark that's blown into a narrow groove stops rattling, and slides along
   }
 
   steps = follow(ash, wind, Obstacles(groove(tilt)))
-  expect steps[steps.size - 1].velocity().x > 10.0
+  expect velocity_of(steps[steps.size - 1]).x > 10.0
 }
 
 test "a spark slides over a round solid until it's too fast to stay on" (seed: u64, at: Point) {
@@ -394,7 +352,7 @@ test "a spark slides over a round solid until it's too fast to stay on" (seed: u
   leaving = steps.first_where(step => step.path.to.x - center.x > radius * angle.sin())
     else panic("it got that far")
   expect (leaving.path.to - center).length().is_near(radius, 1e-4)
-  expect leaving.velocity().length().is_near(squared.sqrt(), 0.02)
+  expect velocity_of(leaving).length().is_near(squared.sqrt(), 0.02)
 }
 
 test "a gale drives a spark around a ball, at no cost to its life" {
@@ -447,7 +405,7 @@ test "a spark that has come to rest soon goes out" {
   frame = Frame.facing(vec(1.0, each(0.0, 0.25), 0.0))
   spark = Spark { ..skimming(0.0), velocity: frame.forward, dies: 30_100 }
   steps = follow(spark, still_air(), Obstacles([slab(space.zero, frame)]))
-  stop = steps.find_where(step => step.velocity().length() < 1e-3) else panic("it stops")
+  stop = steps.find_where(step => velocity_of(step).length() < 1e-3) else panic("it stops")
   expect 180 < stop < 345 and 140 < steps.size - stop < 200
 }
 
@@ -547,24 +505,15 @@ fn expect_a_whole_life(spark: Spark, parts: List<Shape>) {
   for step in steps { expect not Obstacles(parts).holds(step.path.to) }
 }
 
-// Returns a point on the surface of one of a solid's shapes, and the normal there.
-fn point_on(solid: Solid, shape: Shape, edit rng: random.Rng) -> (Vec, Vec) {
-  target = if solid is :ground(floor) {
-    vec(0.0, floor.level - 1.0, 0.0)
-  } else {
-    point_in(shape, edit rng)
-  }
-
-  heading = if solid is :ground(_) { -space.up } else { any_heading(edit rng) }
-  line = Segment { from: target - heading * 1e5, to: target }
-  meeting = shape.contact(line) else panic("the line ends inside")
-  (line.at(meeting.fraction), meeting.normal)
+// The ground can be reached only from above.
+fn heading_at(solid: Solid, edit rng: random.Rng) -> Vec {
+  if solid is :ground(_) { -space.up } else { any_heading(edit rng) }
 }
 
 test "a spark that starts on any surface, aimed along it, isn't lost" (solid: Solid, seed: u32) {
   var rng = random.new(seed)
   for shape in solid.shapes() {
-    (at, normal) = point_on(solid, shape, edit rng)
+    (at, normal) = point_on(solid, [shape], heading_at(solid, edit rng), edit rng)
     along = normal.cross(any_heading(edit rng)).normalize() else continue
     speed = any_scale(edit rng, 0.01, 1000.0)
     expect_a_whole_life(first_spark(at, along, speed, seed), [shape])
@@ -586,7 +535,7 @@ test "a spark that starts in a corner, a groove or a joint isn't lost" (seed: u3
 test "a spark that starts on any surface, aimed into it, isn't lost" (solid: Solid, seed: u32) {
   var rng = random.new(seed)
   for shape in solid.shapes() {
-    (at, normal) = point_on(solid, shape, edit rng)
+    (at, normal) = point_on(solid, [shape], heading_at(solid, edit rng), edit rng)
     aim = Frame.facing(-normal).to_world(space.random_in_cone(edit rng, 1.3))
     spark = first_spark(at, aim, any_scale(edit rng, 5.0, 1000.0), seed)
     obstacles = Obstacles([shape])
@@ -609,7 +558,7 @@ test "a spark bounces off the slope that it's born on or just over" (seed: u32, 
   spark = first_spark(place, aim, 100.0, seed)
   steps = follow(spark, still_air(), Obstacles([slab(vec_of(at), frame)]))
   expect steps.size == 20
-  expect 0.35 < steps[1].velocity().dot(frame.up) / -spark.velocity.dot(frame.up) < 0.41
+  expect 0.35 < velocity_of(steps[1]).dot(frame.up) / -spark.velocity.dot(frame.up) < 0.41
 }
 
 test "a spark with no speed isn't lost by being aimed into the ground" (seed: u32) {

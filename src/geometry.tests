@@ -2,7 +2,9 @@
 import math { tau }
 import random
 import ./shapes { Shape }
-import ./space { Frame, Vec, vec }
+import ./space { Frame, Point, Vec, vec }
+
+pub fn point_of(at: Vec) -> Point { [at.x, at.y, at.z] }
 
 pub fn holds(shape: Shape, point: Vec) -> Bool {
   match shape {

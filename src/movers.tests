@@ -1,11 +1,9 @@
 // Random motions for tests. Those that are generated from the types seldom move in an early tick.
 import random
-import ./geometry { any_heading, any_scale }
+import ./geometry { any_heading, any_scale, point_of }
 import ./motion { Spin, Waypoint, Waypoints }
 import ./ranges { Thousandths }
-import ./space { Point, Vec }
-
-pub fn point_of(at: Vec) -> Point { [at.x, at.y, at.z] }
+import ./space
 
 // Returns a path that leaves the origin within 5 ticks. A stretch takes up to 9, at any speed.
 pub fn any_path(edit rng: random.Rng) -> Waypoints {
