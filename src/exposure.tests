@@ -290,52 +290,3 @@ test "whatever part of the lens is clear, a block of sky passes that share" (see
   sky = lighting.Sky { horizon: [1.0, 1.0, 1.0] }
   expect_the_clear_share(Scene { camera: behind_a_screen, sky }, edit rng)
 }
-
-// Returns each kind of surface in turn, as a solid that touches this point, and its normal there.
-fn solid_under(at: Vec, edit rng: random.Rng) -> (Solid, Vec) {
-  frame = Frame.facing(any_heading(edit rng))
-  size = any_scale(edit rng, 0.01, 100.0)
-  core = at - frame.forward * size
-  (from, to) = (point_of(core - frame.right), point_of(core + frame.right))
-  beam = solids.Bar { from: point_of(core), to: point_of(at), width: size, depth: size }
-  each(
-    (Solid.ground(solids.Ground { level: at.y }), space.up),
-    (Solid.ball(solids.Ball { at: point_of(core), radius: size }), frame.forward),
-    (Solid.pole(solids.Pole { from, to, radius: size }), frame.forward),
-    (Solid.beam(beam), frame.forward),
-    (Solid.girder(beam), frame.forward),
-  )
-}
-
-// Returns the share of the sparks' red light, and of the sky's blue, that a camera gets when it's
-// this deep in a solid. It looks out of it, at most `tilt` radians from the normal.
-fn light_at_depth(depth: F64, aperture: F64, tilt: F64, seed: u32) -> List<F64> {
-  var rng = random.new(seed)
-  surface = any_heading(edit rng) * any_scale(edit rng, 0.1, 9000.0)
-  (solid, normal) = solid_under(surface, edit rng)
-  at = surface - normal * depth
-  look_at = point_of(at + Frame.facing(normal).to_world(space.random_in_cone(edit rng, tilt)) * 4.0)
-  bare = Scene {
-    camera: scene.Camera { at: point_of(at), look_at, view: 10.0, width: 4, height: 4, aperture },
-    sky: lighting.Sky { horizon: [0.0, 0.0, 1.0], zenith: [0.0, 0.0, 1.0] },
-    sources: [sources.Source { at: look_at, rate: 1000.0, life: 0.005, heat: 0.1, split: 0.0 }],
-  }
-
-  whole = between(bare.world(), 0, 20).pixels
-  seen = between(Scene { ..bare, solids: [solid] }.world(), 0, 20).pixels
-  [sensor.Channel.red, sensor.Channel.blue].map(channel => {
-    F64(seen.sum(counts => counts.of(channel))) / F64(whole.sum(counts => counts.of(channel)))
-  })
-}
-
-// A wider lens that faces straight out has all of its glass on the surface too.
-test "a camera on any surface gets all of the light that's in plain view" (seed: u32) {
-  (aperture, tilt) = each((0.0, 1.4), (1e-12, 1.4), (0.03, 0.0))
-  for share in light_at_depth(each(0.0, 5e-6), aperture, tilt, seed) {
-    expect share.is_near(1.0, 0.001)
-  }
-}
-
-test "a camera that's any deeper than the surface sees nothing" (seed: u32) {
-  expect light_at_depth(1.1e-5, 0.0, 1.4, seed) == [0.0, 0.0]
-}

@@ -12,6 +12,7 @@ import ./shapes { Contact, Segment }
 import ./shutter { tick_seconds }
 import ./sources { Spark }
 import ./space { Vec }
+import ./surface
 
 // What a spark does during one tick.
 pub data Step {
@@ -43,13 +44,13 @@ pub fn follow(spark: Spark, air: Air, obstacles: Obstacles) -> List<Step> {
   claim every step in result { spark.now <= step.tick < spark.dies }
 
   // A trail has no gaps, and never gets hotter, even where it bounces or splits.
-  claim is_one_trail(result, lifted_clear(spark, obstacles))
+  claim is_one_trail(result, as_it_starts(spark, obstacles))
   claim every step in result { step.heat <= spark.heat }
 
   // No step goes past the first contact that's found on its way.
   claim every step in result { stays_outside(step.path, obstacles) }
 
-  start = lifted_clear(spark, obstacles)
+  start = as_it_starts(spark, obstacles)
   var steps = List<Step>(), waiting: List<Spark> = [start]
   while waiting.pop() is some(next) {
     invariant every piece in waiting { spark.now <= piece.now and piece.dies <= spark.dies }
@@ -64,32 +65,10 @@ pub fn follow(spark: Spark, air: Air, obstacles: Obstacles) -> List<Step> {
   steps
 }
 
-// A solid's surface counts as part of it, so a spark that's born there has to start just off it.
-// One whose head start would bury it goes without, and so strikes the solid.
-fn lifted_clear(spark: Spark, obstacles: Obstacles) -> Spark {
+fn as_it_starts(spark: Spark, obstacles: Obstacles) -> Spark {
   claim identical(result, Spark { ..spark, position: result.position })
-  claim obstacles.holds(spark.position) or identical(result, spark)
 
-  // A head start never buries a spark that's born in the open or on a surface.
-  claim if not is_buried(spark.position - spark.head_start, obstacles) {
-    not obstacles.holds(result.position) or any point: Vec {
-      obstacles.free_point_beside(point) is some(free) and identical(result.position, free)
-    }
-  }
-
-  position = free_point_at(spark.position, obstacles)
-    else free_point_at(spark.position - spark.head_start, obstacles)
-    else spark.position
-  Spark { ..spark, position }
-}
-
-// Returns this point, or one just beside it if it's on a surface, or none if it's buried.
-fn free_point_at(point: Vec, obstacles: Obstacles) -> Vec? {
-  if obstacles.holds(point) { obstacles.free_point_beside(point) } else { point }
-}
-
-spec fn is_buried(point: Vec, obstacles: Obstacles) -> Bool {
-  obstacles.holds(point) and obstacles.free_point_beside(point) is none
+  Spark { ..spark, position: surface.spark_start(spark.position, spark.head_start, obstacles) }
 }
 
 spec fn is_one_trail(steps: [Step], spark: Spark) -> Bool {
@@ -218,7 +197,7 @@ fn travel(edit spark: Spark, earlier: Vec, obstacles: Obstacles, edit rng: rando
       if not (search.came_near and obstacles.holds(path.to)) { break }
 
       // Rounding hid a contact at the very end, and the next tick would smother the spark.
-      path.to = obstacles.free_point_beside(path.to) else path.from
+      path.to = surface.free_point_beside(path.to, obstacles) else path.from
       continue
     }
 

@@ -3,7 +3,6 @@
 import math { tau }
 import random
 import vectors
-import ./obstacles { Obstacles }
 import ./sensor { Side }
 import ./space { Frame, Vec, vec }
 
@@ -20,19 +19,9 @@ pub data Lens {
   radius: F64,
 }
 
-const pinhole_radius = 1e-8  // Rounding can't tell one side of a smaller lens from the other.
-
 // Returns the focal length at which a picture of this height spans this many degrees.
 pub fn focal_pixels(height: Side, view: F64) -> F64 {
   F64(height) / 2.0 / (view.to_radians() / 2.0).tan()
-}
-
-// A surface counts as part of its solid, so a lens that's on one has to stand just off it. Any but
-// a pinhole moves by only a sliver of its own width, so that if it's half buried, it stays so.
-pub fn Lens.lifted_clear(self, obstacles: Obstacles) -> Lens {
-  step = obstacles.step_off_surface(@at)
-  share = if @radius < pinhole_radius { 1.0 } else { min(@radius / 1000.0 / step.length(), 1.0) }
-  Lens { ..self, at: @at + step * share }
 }
 
 // Returns the point's position relative to the lens, where z is its depth.

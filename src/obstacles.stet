@@ -18,11 +18,6 @@ pub data Search { first: Contact?, came_near: Bool }
 // Bounds are widened by this much, so that rounding can't hide a shape that a line just touches.
 const slack = 1e-6
 
-// A point that's less than this deep in a solid is on its surface. The thinnest plate that a scene
-// can have is 12 times as thick.
-const surface_depth = 1e-5
-const ways_out = space.even_directions(128)
-
 pub fn Obstacles.new(take shapes: List<Shape>) -> Obstacles {
   // No shape is lost, and none is made up.
   claim every shape: Shape { result.has(shape) == is_among(shape, old shapes) }
@@ -69,32 +64,6 @@ pub fn Obstacles.search(self, segment: Segment) -> Search {
 // Whether the point is inside a shape, or exactly on one.
 pub fn Obstacles.holds(self, point: Vec) -> Bool {
   @first_contact(Segment { from: point, to: point }) is not none
-}
-
-// Returns a point just beside this one that no shape holds, or none if this one is buried. It tries
-// every direction, since in a corner or at a joint the way out of one shape may lead into another.
-pub fn Obstacles.free_point_beside(self, point: Vec) -> Vec? {
-  nearby = @near(Segment { from: point, to: point }, surface_depth)
-  for way in ways_out {
-    beside = point + way * surface_depth
-    if nearby.all(shape => shape.contact(Segment { from: beside, to: beside }) is none) {
-      return beside
-    }
-  }
-
-  none
-}
-
-// Returns the step that takes a point on a surface straight out from it. It's zero for a point
-// that's buried or in the open. One that's only just outside is on it too, since rounding may have
-// put it there, and could still block the lines that end at it.
-pub fn Obstacles.step_off_surface(self, point: Vec) -> Vec {
-  free_ways = ways_out.filter(way => not @holds(point + way * surface_depth))
-  if free_ways.size == ways_out.size and not @holds(point) { return space.zero }
-  var outward = space.zero
-  for way in free_ways { outward += way }
-  step = outward.normalize_or_zero() * surface_depth
-  if @holds(point + step) { (@free_point_beside(point) else point) - point } else { step }
 }
 
 // Returns every shape that comes within `margin` of the segment, and perhaps some others.

@@ -88,11 +88,3 @@ test "a shape is left out if a segment stops short of its box, or passes one of 
   expect tree.near(Segment { from: out * 1.2, to: out * 3.0 }, 0.1).is_empty()
   expect tree.near(Segment { from: out * 2.3, to: across * 2.3 }, 0.1).is_empty()
 }
-
-test "a point steps off an edge diagonally, and stays put in the open or deep inside" {
-  bar = Bar { from: [0.0, 0.0, -1.0], to: [0.0, 0.0, 1.0], width: 2.0, depth: 2.0 }
-  tree = Obstacles(Solid.beam(bar).shapes())
-  edge = vec(each(-1.0, 1.0), each(-1.0, 1.0), 0.0)
-  expect (tree.step_off_surface(edge) - edge * 7.07e-6).length() < 1e-6
-  expect tree.step_off_surface(edge * each(0.9999, 1.0001)) == space.zero
-}

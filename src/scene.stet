@@ -12,6 +12,7 @@ import ./shutter { Seconds, Shutter, Tick }
 import ./solids { Solid }
 import ./sources { Source, Spark, born_at }
 import ./space { Frame, Length, Point, vec_of }
+import ./surface
 
 pub type Aperture = F64 where 0.0 <= it <= 10.0, "must be 0 to 10"
 type View = F64 where 1.0 <= it <= 160.0, "must be 1 to 160"
@@ -64,7 +65,7 @@ pub fn Scene.world(self) -> World {
   obstacles = Obstacles(@shapes())
   World {
     seed: @seed,
-    lens: @camera.lens().lifted_clear(obstacles),
+    lens: @camera.lens(obstacles),
     lighting: Lighting { sky: @sky, lamps: @lamps },
     air: Air(@wind, @columns, @seed),
     obstacles,
@@ -92,16 +93,17 @@ pub fn Scene.shutter(self) -> Shutter {
   Shutter(@camera.open, @camera.shutter)
 }
 
-fn Camera.lens(self) -> Lens {
+fn Camera.lens(self, obstacles: Obstacles) -> Lens {
   toward = vec_of(@look_at) - vec_of(@at)
+  radius = @aperture / 2.0
   Lens {
-    at: vec_of(@at),
+    at: surface.lens_center(vec_of(@at), radius, obstacles),
     frame: Frame.facing(toward),
     width: @width,
     height: @height,
     focal_pixels: lens.focal_pixels(@height, @view),
     focus: @focus else toward.length(),
-    radius: @aperture / 2.0,
+    radius,
   }
 }
 

@@ -5,11 +5,9 @@ import ./motion { Fraction, Pose, Spin, Waypoints }
 import ./ranges { Brightness, Share, Speed, Thousandths }
 import ./shutter { Seconds, Tick, ticks_per_second }
 import ./space { Frame, Point, Vec, vec_of }
+import ./surface { head_start_length }
 
 pub const longest_life = 30 * ticks_per_second
-
-// A spark starts this far along its way, so that a source can lie right on a solid's surface.
-const head_start = 1e-4
 
 type Life = Thousandths where 0.001 <= it <= 30, "must be 0.001 to 30"
 type Rate = F64 where 0.0 <= it <= 100_000.0, "must be 0 to 100000"
@@ -219,7 +217,8 @@ fn Source.emit(self, tick: Tick, pose: Pose, edit rng: random.Rng) -> Spark {
   life = F64(@life.units) * (0.25 + 0.45 * size + 0.3 * rng.float())
   aim = space.random_in_cone(edit rng, @spread.to_radians())
   heading = Frame.facing(pose.toward).to_world(aim)
-  origin = pose.at + heading * head_start
+  head_start = heading * head_start_length
+  origin = pose.at + head_start
   Spark {
     now: tick,
     dies: tick + life.ceil().to_int_clamped(1, @life.units),
@@ -231,7 +230,7 @@ fn Source.emit(self, tick: Tick, pose: Pose, edit rng: random.Rng) -> Spark {
     bounce: @bounce,
     split: @split,
     flicker: @flicker,
-    head_start: heading * head_start,
+    head_start,
     seed: rng.next(),
   }
 }

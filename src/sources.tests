@@ -19,7 +19,7 @@ test "sparks start as their source says" (seed: u32, tick: Tick) {
   jet = Source { ..torch, radius: 0.5, toward: [2.0, 0.0, 0.0], spread: 10.0, speed: 5.0, life: 3 }
   for spark in born_at([jet], seed, tick) {
     expect spark.now == tick and tick < spark.dies <= tick + 3000
-    expect (spark.position - vec(1.0, 2.0, 3.0)).length() <= 0.5 + head_start
+    expect (spark.position - vec(1.0, 2.0, 3.0)).length() <= 0.5 + head_start_length
     expect 2.0 <= spark.velocity.length() <= 5.0
     expect spark.velocity.x / spark.velocity.length() >= (10.0).to_radians().cos()
   }
@@ -65,7 +65,7 @@ test "sparks vary over the whole range that their source's settings give" {
   expect fill(
     sparks.map(spark => (spark.position - vec(1.0, 2.0, 3.0)).length()),
     0.0,
-    0.5 + head_start,
+    0.5 + head_start_length,
   )
   expect fill(
     sparks.map(spark => spark.velocity.normalize_or_zero().y.acos().to_degrees()),
