@@ -32,7 +32,7 @@ type Touch =
 
 const gravity = 9.81
 const skin = 1e-4  // A spark stops this far short of a solid, so that rounding can't put it inside.
-const least_gap = 1e-8  // One that only grazes a solid stops sooner, this far from its surface.
+const graze_gap = 1e-8  // One that only grazes a solid stops sooner, this far from its surface.
 const least_impact = 0.05  // Bounces have died away at this speed, about that of a fall of `skin`.
 const most_contacts = 16  // A spark that meets more surfaces than this in one tick is wedged.
 const hard_impact = 2.0  // A spark that strikes at this speed may shatter.
@@ -218,7 +218,7 @@ fn travel(edit spark: Spark, earlier: Vec, obstacles: Obstacles, edit rng: rando
     if touch is :lands { impact = max(impact, -spark.velocity.dot(contact.normal)) }
     normals.push(contact.normal)
     spark.velocity = friction.slid(unhindered, normals)
-    lift += contact.normal * least_gap  // Without this, rounding could turn the path back in.
+    lift += contact.normal * graze_gap  // Without this, rounding could turn the path back in.
     path.to = path.at(fraction) + spark.velocity * tick_seconds * (1.0 - fraction) + lift
   }
 
@@ -243,7 +243,7 @@ fn stopping_fraction(path: Segment, contact: Contact) -> F64 {
   claim is_short_of(result, contact)
 
   step = path.to - path.from
-  short = max(skin / step.length(), least_gap / step.dot(contact.normal).abs())
+  short = max(skin / step.length(), graze_gap / step.dot(contact.normal).abs())
   if 0.0 < short < contact.fraction { contact.fraction - short } else { 0.0 }
 }
 
@@ -260,7 +260,7 @@ fn cooled(heat: Share, ticks_left: Int) -> Share {
 fn rebound(edit spark: Spark, contact: Contact, edit rng: random.Rng) -> F64 {
   impact = -spark.velocity.dot(contact.normal)
   slide = friction.braked(spark.velocity + contact.normal * impact, impact)
-  leaving = slide + scattered(contact.normal, edit rng) * impact * spark.bounce
+  leaving = slide + roughened(contact.normal, edit rng) * impact * spark.bounce
   excess = leaving.length() / spark.velocity.length()
   spark.velocity = if excess > 1.0 { leaving / excess } else { leaving }
   shorten_life(edit spark)
@@ -270,7 +270,7 @@ fn rebound(edit spark: Spark, contact: Contact, edit rng: random.Rng) -> F64 {
 // Each impact costs a spark a twentieth of its remaining life, and so does each tick at rest.
 fn shorten_life(edit spark: Spark) { spark.dies -= (spark.dies - spark.now) / 20 }
 
-fn scattered(normal: Vec, edit rng: random.Rng) -> Vec {
+fn roughened(normal: Vec, edit rng: random.Rng) -> Vec {
   (normal + space.random_direction(edit rng) * 0.4).normalize_or_zero()
 }
 

@@ -73,7 +73,7 @@ fn Counts.plus(self, other: Counts) -> Counts {
 }
 
 // A pixel has this many thousandths of a count at time 0, so that they don't all count at once.
-fn head_start(pixel: Size) -> Int {
+fn first_remainder(pixel: Size) -> Int {
   claim 0 <= result < ticks_per_second
 
   var rng = random.stream(1, pixel)
@@ -82,12 +82,12 @@ fn head_start(pixel: Size) -> Int {
 
 // What a pixel has counted from time 0 until this tick, at a steady rate for each second.
 pub spec fn counted_by(tick: Int, rate: Int, pixel: Size) -> Int {
-  (rate * tick + head_start(pixel)) / ticks_per_second
+  (rate * tick + first_remainder(pixel)) / ticks_per_second
 }
 
 // A fraction of a count carries over from one tick to the next, and so exposures add up exactly.
 fn counted_during(shutter: Shutter, rate: Count, pixel: Size) -> Count {
-  start = head_start(pixel)
+  start = first_remainder(pixel)
   before = (i128(rate) * shutter.opens + start) / ticks_per_second
   after = (i128(rate) * shutter.closes + start) / ticks_per_second
   Count.of(after - before) else fail Overflow {}

@@ -11,7 +11,7 @@ pub type Point = [Coordinate; 3]
 pub type Length = F64 where 0.001 <= it <= 10_000.0, "must be 0.001 to 10000"
 
 // A millimeter, less a hair. Rounding moves a coordinate by up to 1e-12 as it's read.
-const least_gap = 0.001 - 1e-11
+const least_separation = 0.001 - 1e-11
 
 pub const zero = vec(0.0, 0.0, 0.0)
 pub const up = vec(0.0, 1.0, 0.0)
@@ -21,7 +21,9 @@ pub fn vec(x: F64, y: F64, z: F64) -> Vec { vectors.vec3(x, y, z) }
 pub fn vec_of(point: Point) -> Vec { vec(point[0], point[1], point[2]) }
 
 // Whether two points are far enough apart for the line between them to have a direction.
-pub fn are_apart(a: Point, b: Point) -> Bool { (vec_of(b) - vec_of(a)).length() >= least_gap }
+pub fn are_apart(a: Point, b: Point) -> Bool {
+  (vec_of(b) - vec_of(a)).length() >= least_separation
+}
 
 // Returns a unit vector within `angle` of the z axis. Every such direction is as likely.
 pub fn random_in_cone(edit rng: random.Rng, angle: F64) -> Vec {
