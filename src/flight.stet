@@ -90,10 +90,15 @@ fn fly(start: Spark, air: Air, obstacles: Obstacles, edit steps: List<Step>) -> 
     }
 
     before = spark
-    impact = advance(edit spark, air, obstacles, edit rng) else break
+    is_struck_hard = match advance(edit spark, air, obstacles, edit rng) {
+      :no_impact => false
+      :impact(speed) => speed >= hard_impact
+      :smothered => break
+    }
+
     age = F64(before.now - start.now)
     splits = age >= fuse * F64(start.dies - start.now)
-      or (can_split and impact >= hard_impact and rng.chance(start.split))
+      or (can_split and is_struck_hard and rng.chance(start.split))
     glint = if splits { burst_flash } else { 1.0 + start.flicker * (tumbling * age).sin() }
     steps.push(Step {
       tick: before.now,

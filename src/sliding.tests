@@ -196,14 +196,15 @@ test "a sliding spark strikes a wall as a flying one does" (seed: u64, bounce: S
   corner = Obstacles(wall.shapes() + Solid.ground(solids.Ground {}).shapes())
   var spark = Spark { ..skimming(5.0), bounce }, rng = random.new(seed)
   for _ in 0..20 {
-    expect advance(edit spark, still_air(), corner, edit rng) == 0.0
+    expect advance(edit spark, still_air(), corner, edit rng) is :no_impact
   }
 
   expect spark.dies == ember.dies
 
   var flying = copy spark, same_rng = copy rng
   _ = advance(edit flying, still_air(), Obstacles(wall.shapes()), edit same_rng)
-  expect (advance(edit spark, still_air(), corner, edit rng) else 0.0).is_near(4.94, 0.01)
+  expect advance(edit spark, still_air(), corner, edit rng) is :impact(speed)
+    and speed.is_near(4.94, 0.01)
   expect spark.dies == flying.dies and spark.dies == ember.dies - 979 / 20
   expect (spark.velocity - flying.velocity).length() < 0.02
 }

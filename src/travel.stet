@@ -12,11 +12,31 @@ import ./sources { Spark }
 import ./space { Vec }
 import ./surface
 
+// What came of a tick.
+pub type Outcome =
+  | no_impact           // The spark flew, slid or lay at rest.
+  | impact(speed: F64)  // It struck a solid, and bounced, landed or was wedged.
+  | smothered           // It's inside a solid.
+
 // How a spark meets a surface.
 type Touch =
   | presses  // It's held against it, and slides on.
   | lands    // It strikes it with no bounce to speak of, and slides on.
   | bounces
+  | wedges  // It has met too many to find a way between them.
+  | is_inside
+
+// The line that a spark is trying in this tick. Each surface that it slides on turns the line,
+// which is then tried again from the start, so a step is always one clear line.
+data Course {
+  path: Segment,
+  earlier: Vec,              // its velocity before this tick
+  unhindered: Vec,           // its velocity once gravity and the air have pushed it
+  velocity: Vec,             // what the surfaces so far have left of that
+  normals: List<Vec> = [],   // of those surfaces
+  lift: Vec = space.zero,    // keeps rounding from turning the path back into them
+  landing_speed: F64 = 0.0,  // of its hardest landing on them
+}
 
 const gravity = 9.81
 const skin = 1e-4  // A spark stops this far short of a solid, so that rounding can't put it inside.
@@ -24,22 +44,19 @@ const graze_gap = 1e-8  // One that only grazes a solid stops sooner, this far f
 const least_impact = 0.05  // Bounces have died away at this speed, about that of a fall of `skin`.
 const most_contacts = 16  // A spark that meets more surfaces than this in one tick is wedged.
 
-// Moves the spark on by one tick. Returns the speed at which it struck a solid, which is 0 if it
-// didn't, or none if it's inside one, and so is smothered.
-pub fn advance(edit spark: Spark, air: Air, obstacles: Obstacles, edit rng: random.Rng) -> F64? {
+// Moves the spark on by one tick.
+pub fn advance(edit spark: Spark, air: Air, obstacles: Obstacles, edit rng: random.Rng) -> Outcome {
   require spark.now < spark.dies
 
   claim spark.now == old spark.now + 1 and spark.now <= spark.dies <= old spark.dies
   claim spark.heat <= old spark.heat
-  claim result is none
+  claim result is :smothered
     or stays_outside(Segment { from: old spark.position, to: spark.position }, obstacles)
 
   // Only striking a solid or resting on one shortens its life, which sets how fast it cools.
-  claim if result == 0.0 and not spark.has_just_bounced and spark.velocity != space.zero {
-    spark.dies == old spark.dies
-  }
+  claim if result is :no_impact and spark.velocity != space.zero { spark.dies == old spark.dies }
 
-  claim if is_open_space(obstacles) { result is not none and spark.dies == old spark.dies }
+  claim if is_open_space(obstacles) { result is not :smothered and spark.dies == old spark.dies }
   claim spark.heat == cooled(old spark.heat, old spark.dies - old spark.now)
 
   // Drag draws the spark toward the velocity that it would settle at, falling through this air.
@@ -53,61 +70,108 @@ pub fn advance(edit spark: Spark, air: Air, obstacles: Obstacles, edit rng: rand
   travel(edit spark, earlier, obstacles, edit rng)
 }
 
-// Moves the spark at its new velocity, and returns what `advance` does. Each surface that it slides
-// on turns its path, which is then tried again from the start, so a step is always one clear line.
-fn travel(edit spark: Spark, earlier: Vec, obstacles: Obstacles, edit rng: random.Rng) -> F64? {
+// Moves the spark at its new velocity, as far as the solids let it.
+fn travel(edit spark: Spark, earlier: Vec, obstacles: Obstacles, edit rng: random.Rng) -> Outcome {
   require spark.now <= spark.dies
 
-  unhindered = spark.velocity
-  is_rattling = replace(edit spark.has_just_bounced, false)
-  var path = Segment { from: spark.position, to: spark.position + unhindered * tick_seconds }
-  var normals = List<Vec>(), lift = space.zero, impact = 0.0
-  loop {
-    search = obstacles.search(path)
-    contact = search.first else {
-      if not (search.came_near and obstacles.holds(path.to)) { break }
-
-      // Rounding hid a contact at the very end, and the next tick would smother the spark.
-      path.to = surface.free_point_beside(path.to, obstacles) else path.from
-      continue
+  var course = Course.straight_on(spark, earlier)
+  while next_contact(edit course.path, obstacles) is some(contact) {
+    invariant if is_open_space(obstacles) {
+      course.normals.is_empty() and course.landing_speed == 0.0
     }
 
-    if contact.normal == space.zero { return none }
-    fraction = stopping_fraction(path, contact)
-    touch = touch_of(spark, earlier, unhindered - earlier, contact.normal)
-    is_wedged = normals.size == most_contacts
-    if is_wedged or touch is :bounces {
-      // A bounce cuts the step short. In a crevice, where there's one in every tick, a whole tick's
-      // push would keep the spark rattling on the spot.
-      if is_rattling { spark.velocity = earlier.mix(spark.velocity, fraction) }
-      if is_wedged { spark.velocity = space.zero }
-      spark.position = path.at(fraction)
-      spark.has_just_bounced = true
-      return rebound(edit spark, contact, edit rng)
+    match course.touch(contact, spark.bounce) {
+      :presses => course.slide_on(contact)
+      :lands => course.land_on(contact)
+      :bounces => {
+        velocity = course.striking_velocity(contact, is_rattling: spark.has_just_bounced)
+        return strike(edit spark, velocity, course.path, contact, edit rng)
+      }
+      :wedges => return strike(edit spark, space.zero, course.path, contact, edit rng)
+      :is_inside => return :smothered
     }
-
-    if touch is :lands { impact = max(impact, -spark.velocity.dot(contact.normal)) }
-    normals.push(contact.normal)
-    spark.velocity = friction.slid(unhindered, normals)
-    lift += contact.normal * graze_gap  // Without this, rounding could turn the path back in.
-    path.to = path.at(fraction) + spark.velocity * tick_seconds * (1.0 - fraction) + lift
   }
 
-  spark.position = path.to
-
-  // A spark that only pauses, as it turns on a slope, isn't at rest.
-  is_at_rest = not normals.is_empty() and earlier == space.zero and spark.velocity == space.zero
-  if impact > 0.0 or is_at_rest { shorten_life(edit spark) }
-  impact
+  complete(edit spark, course)
 }
 
-// `push` is what gravity and the air have added to the velocity in this tick. A speed counts only
-// if it's more than that, or else a gale would make every tick of a slide an impact.
-fn touch_of(spark: Spark, earlier: Vec, push: Vec, normal: Vec) -> Touch {
-  gentle = least_impact + push.dot(normal).abs()
-  arrival = -earlier.dot(normal)
-  if arrival <= gentle or spark.velocity.dot(normal) >= 0.0 { return :presses }
-  if arrival * spark.bounce <= gentle { :lands } else { :bounces }
+fn Course.straight_on(spark: Spark, earlier: Vec) -> Course {
+  path = Segment { from: spark.position, to: spark.position + spark.velocity * tick_seconds }
+  Course { path, earlier, unhindered: spark.velocity, velocity: spark.velocity }
+}
+
+// Returns the path's first contact. Rounding can hide one at the very end, and the next tick would
+// then smother the spark, so such an end is first moved clear.
+fn next_contact(edit path: Segment, obstacles: Obstacles) -> Contact? {
+  claim identical(path.from, old path.from) and identical(result, obstacles.first_contact(path))
+
+  loop {
+    search = obstacles.search(path)
+    ends_inside = search.first is none and search.came_near and obstacles.holds(path.to)
+    if not ends_inside { return search.first }
+    path.to = surface.free_point_beside(path.to, obstacles) else path.from
+  }
+}
+
+fn Course.touch(self, contact: Contact, bounce: F64) -> Touch {
+  if contact.normal == space.zero { return :is_inside }
+  if @normals.size == most_contacts { return :wedges }
+
+  // A speed counts only if it's more than this tick's push, or else a gale would make every tick of
+  // a slide an impact.
+  gentle = least_impact + (@unhindered - @earlier).dot(contact.normal).abs()
+  arrival = -@earlier.dot(contact.normal)
+  if arrival <= gentle or @velocity.dot(contact.normal) >= 0.0 { return :presses }
+  if arrival * bounce <= gentle { :lands } else { :bounces }
+}
+
+// Turns the rest of the path along this surface, and along those that were met before.
+fn Course.slide_on(edit self, contact: Contact) {
+  fraction = stopping_fraction(@path, contact)
+  @normals.push(contact.normal)
+  @velocity = friction.slid(@unhindered, @normals)
+  @lift += contact.normal * graze_gap
+  @path.to = @path.at(fraction) + @velocity * tick_seconds * (1.0 - fraction) + @lift
+}
+
+fn Course.land_on(edit self, contact: Contact) {
+  @landing_speed = max(@landing_speed, -@velocity.dot(contact.normal))
+  @slide_on(contact)
+}
+
+// A bounce cuts the step short. In a crevice, where there's one in every tick, a whole tick's push
+// would keep the spark rattling on the spot, so it gets only the push of the part that it flew.
+fn Course.striking_velocity(self, contact: Contact, is_rattling: Bool) -> Vec {
+  if is_rattling { @earlier.mix(@velocity, stopping_fraction(@path, contact)) } else { @velocity }
+}
+
+// A spark that only pauses, as it turns on a slope, isn't at rest.
+fn Course.is_at_rest(self) -> Bool {
+  not @normals.is_empty() and @earlier == space.zero and @velocity == space.zero
+}
+
+// Ends the tick just short of a contact, which the spark strikes at this velocity.
+fn strike(
+  edit spark: Spark,
+  velocity: Vec,
+  path: Segment,
+  contact: Contact,
+  edit rng: random.Rng,
+) -> Outcome {
+  spark.position = path.at(stopping_fraction(path, contact))
+  spark.velocity = velocity
+  spark.has_just_bounced = true
+  :impact(rebound(edit spark, contact, edit rng))
+}
+
+// Ends the tick at the end of a course that's clear.
+fn complete(edit spark: Spark, course: Course) -> Outcome {
+  spark.position = course.path.to
+  spark.velocity = course.velocity
+  spark.has_just_bounced = false
+  has_landed = course.landing_speed > 0.0
+  if has_landed or course.is_at_rest() { shorten_life(edit spark) }
+  if has_landed { :impact(course.landing_speed) } else { :no_impact }
 }
 
 fn stopping_fraction(path: Segment, contact: Contact) -> F64 {
