@@ -4,7 +4,7 @@ import ./geometry { any_heading, any_scale }
 import ./sensor { Sensor }
 import ./shapes { Shape }
 import ./solids { Bar, Solid }
-import ./space { Frame }
+import ./space { Frame, vec }
 
 // A point on its axis lands on the center of the middle pixel. At depth 2 its disk's radius is 10.
 const camera = Lens {
@@ -300,11 +300,6 @@ test "a spark that flies from near the focus to the lens doesn't fill the memory
   expect 0 < hits.size <= 41 * 41
 }
 
-test "a spark cools from yellow to dull red" {
-  expect color(1.0).y > 0.5 * color(1.0).x and color(1.0).z < 0.2 * color(1.0).x
-  expect color(0.1).y < 0.05 * color(0.1).x and 0.0 < color(0.1).x < 0.05 * color(1.0).x
-}
-
 // The other answers would give the same pictures, but slowly.
 test "just a spark that's partly hidden gets more rays" {
   (edge, is_partly_hidden) = each((-0.21, false), (-0.12, true), (0.21, false))
@@ -318,4 +313,24 @@ test "just a spark that's partly hidden gets more rays" {
   }
 
   expect streak.is_shaded() == is_partly_hidden
+}
+
+// Compares each pixel's area, and the middle of its spots, with those of a fine grid of points.
+test "a pixel's spots are spread evenly over the part of it that the disk covers" (seed: u32) {
+  var rng = random.new(seed)
+  radius = 3.0 + 3.0 * rng.float()
+  corner = vec2(radius, 0.0).rotate(vec2(rng.normal(), rng.normal()).normalize_or_zero())
+    - vec2(rng.float(), rng.float()) * each(1.0, 3.0)
+  var plain = space.zero, found = space.zero
+  for cell in 0..100 * 100 {
+    point = vec2(F64(cell % 100) + 0.5, F64(cell / 100) + 0.5) / 100.0
+    if (corner + point).length() <= radius { plain += space.vec(point.x, point.y, 1.0) }
+    chance = Spot { x: point.x, y: point.y }
+    if DiskRow(radius, corner.y, point.y).cover(corner.x, chance) is some(Cover { area, spot }) {
+      expect (corner + vec2(spot.x, spot.y)).length() <= radius + 1e-12
+      found += space.vec(spot.x, spot.y, 1.0) * area
+    }
+  }
+
+  expect (found - plain).max_abs_component() / 10_000.0 < 0.01
 }

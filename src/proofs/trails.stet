@@ -1,5 +1,44 @@
-// The terms behind the claims that a spark in plain view is seen.
+// All of the terms that the claims about trails use. The other parts have no spec functions.
 part of trails
+
+// That a pixel is lit only along a clear line
+
+spec fn Streak.lights(self, pixel: Int) -> Bool {
+  any ray: Ray { reaches(ray, @local, @lens, pixel) and not @is_hidden(ray) }
+}
+
+// A sharp spark's ray lands beside the pixel, and a blurred one's is aimed at a pixel of its disk.
+spec fn reaches(ray: Ray, local: Segment, lens: Lens, pixel: Int) -> Bool {
+  point = local.at(ray.moment)
+  is_beside(pixel, lens.project(point, ray.aperture), lens) or any y in 0..lens.height {
+    any x in 0..lens.width {
+      center = lens.project(point, Place.zero())
+      pixel == y * lens.width + x and any spot: Spot {
+        identical(ray.aperture, aimed(x, y, spot, center, lens.blur(point.z)))
+      }
+    }
+  }
+}
+
+spec fn is_beside(pixel: Int, place: Place, lens: Lens) -> Bool {
+  (place.x - 0.5).floor().to_int(-1, lens.width - 1) is some(left)
+    and (place.y - 0.5).floor().to_int(-1, lens.height - 1) is some(top)
+    and 0 <= pixel < lens.width * lens.height
+    and left <= pixel % lens.width <= left + 1
+    and top <= pixel / lens.width <= top + 1
+}
+
+// This doesn't call `shapes_near` or `is_hidden`, so that a slip in either breaks the proof.
+spec fn is_clear(ray: Ray, step: Step, lens: Lens, obstacles: Obstacles) -> Bool {
+  line = Segment { from: step.path.at(ray.moment), to: lens.point_on(ray.aperture) }
+  axis = Segment { from: step.path.at(0.5), to: lens.at }
+  width = max(lens.radius, (step.path.to - step.path.from).length() / 2.0)
+  every shape: Shape {
+    if obstacles.is_near(shape, axis, width) { shape.contact(line) is none }
+  }
+}
+
+// That a spark in plain view is seen
 
 // Whether a step starts in the picture, and stays a centimeter in front of the lens.
 spec fn is_in_frame(local: Segment, lens: Lens) -> Bool {
