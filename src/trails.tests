@@ -312,7 +312,7 @@ test "just a spark that's partly hidden gets more rays" {
     nearby: wall(edge, 0.1),
   }
 
-  expect streak.is_shaded() == is_partly_hidden
+  expect streak.is_partly_hidden() == is_partly_hidden
 }
 
 // Compares each pixel's area, and the middle of its spots, with those of a fine grid of points.
