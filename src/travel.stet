@@ -74,12 +74,10 @@ pub fn advance(edit spark: Spark, air: Air, obstacles: Obstacles, edit rng: rand
 fn travel(edit spark: Spark, earlier: Vec, obstacles: Obstacles, edit rng: random.Rng) -> Outcome {
   require spark.now <= spark.dies
 
-  var course = Course.straight_on(spark, earlier)
-  while next_contact(edit course.path, obstacles) is some(contact) {
-    invariant if is_open_space(obstacles) {
-      course.normals.is_empty() and course.landing_speed == 0.0
-    }
-
+  var path = Segment { from: spark.position, to: spark.position + spark.velocity * tick_seconds }
+  var contact = next_contact(edit path, obstacles) else return fly_clear(edit spark, path)
+  var course = Course { path, earlier, unhindered: spark.velocity, velocity: spark.velocity }
+  loop {
     match course.touch(contact, spark.bounce) {
       :presses => course.slide_on(contact)
       :lands => course.land_on(contact)
@@ -90,14 +88,9 @@ fn travel(edit spark: Spark, earlier: Vec, obstacles: Obstacles, edit rng: rando
       :wedges => return strike(edit spark, space.zero, course.path, contact, edit rng)
       :is_inside => return :smothered
     }
+
+    contact = next_contact(edit course.path, obstacles) else return end_slide(edit spark, course)
   }
-
-  complete(edit spark, course)
-}
-
-fn Course.straight_on(spark: Spark, earlier: Vec) -> Course {
-  path = Segment { from: spark.position, to: spark.position + spark.velocity * tick_seconds }
-  Course { path, earlier, unhindered: spark.velocity, velocity: spark.velocity }
 }
 
 // Returns the path's first contact. Rounding can hide one at the very end, and the next tick would
@@ -107,8 +100,8 @@ fn next_contact(edit path: Segment, obstacles: Obstacles) -> Contact? {
 
   loop {
     search = obstacles.search(path)
-    ends_inside = search.first is none and search.came_near and obstacles.holds(path.to)
-    if not ends_inside { return search.first }
+    if search.first is some(contact) { return contact }
+    if not (search.came_near and obstacles.holds(path.to)) { return none }
     path.to = surface.free_point_beside(path.to, obstacles) else path.from
   }
 }
@@ -146,8 +139,13 @@ fn Course.striking_velocity(self, contact: Contact, is_rattling: Bool) -> Vec {
 }
 
 // A spark that only pauses, as it turns on a slope, isn't at rest.
-fn Course.is_at_rest(self) -> Bool {
-  not @normals.is_empty() and @earlier == space.zero and @velocity == space.zero
+fn Course.is_at_rest(self) -> Bool { @earlier == space.zero and @velocity == space.zero }
+
+// Ends a tick in which the spark meets nothing.
+fn fly_clear(edit spark: Spark, path: Segment) -> Outcome {
+  spark.position = path.to
+  spark.has_just_bounced = false
+  :no_impact
 }
 
 // Ends the tick just short of a contact, which the spark strikes at this velocity.
@@ -164,8 +162,8 @@ fn strike(
   :impact(rebound(edit spark, contact, edit rng))
 }
 
-// Ends the tick at the end of a course that's clear.
-fn complete(edit spark: Spark, course: Course) -> Outcome {
+// Ends a tick in which the surfaces have turned the spark onto a clear course.
+fn end_slide(edit spark: Spark, course: Course) -> Outcome {
   spark.position = course.path.to
   spark.velocity = course.velocity
   spark.has_just_bounced = false
