@@ -32,11 +32,10 @@ None.
 - A spark starts 0.1 mm along its aim, unless that would bury it, and then it starts where it was born. This goes spark by spark, so a source whose `radius` reaches into a solid loses only the sparks that are born inside. It also lets a spark start past a sliver that its source lies on, such as a needle's tip or the last 0.1 mm of an edge, without striking it.
 
 ### Light
-- Time starts at 0 with no sparks in the air, while the sky and the lamps are always on.
 - A spark isn't seen in a millisecond in which it's ever less than a centimeter in front of the lens.
 - In the raw counts, a ray's light reaches only the pixels next to where it lands. The photograph's glow only moves light, and is reflected at the picture's edges.
 - A fraction of a count is counted by chance, in the same way on every run, so a faint, distant and very blurred spark keeps its light and color, and looks grainy.
-- Solids cast no shadows in the haze.
+- The sky and the lamps are always on, and solids cast no shadows in the haze.
 
 ### Exposure
 - The exposure that the command chooses is never so bright that the average pixel passes a thirtieth of white, or the typical highlight passes twice white. `--stops` may brighten it past both.

@@ -27,9 +27,10 @@ test "a lamp lights the ground, except in a shadow" {
   expect lit.seen(eye, down, Obstacles(ground() + [ball])).light == space.zero
 }
 
-test "a lamp that lies on the ground lights what's above it" {
+test "a lamp that lies on the ground lights what's above it, and not the ground" {
   lit = Lighting { sky: Sky {}, lamps: [Lamp { ..lamp, at: [0.0, 0.0, 0.0] }] }
   expect lit.surface(space.up, down, Obstacles(ground())).x > 0.0
+  expect lit.seen(vec(0.5, 1.0, 0.0), down, Obstacles(ground())).light == space.zero
 }
 
 test "haze adds up the lamp's light along the line of sight, as far as the first solid" {
@@ -60,6 +61,13 @@ test "the sky lights a solid's top fully, its side by half, and not its undersid
   dusk = Lighting { sky: Sky { zenith: [1.0, 1.0, 1.0] }, lamps: [] }
   (normal, share) = each((space.up, 1.0), (vec(1.0, 0.0, 0.0), 0.5), (down, 0.0))
   expect dusk.surface(space.zero, normal, Obstacles([])).x == reflectance * share
+}
+
+test "the zenith lights the ground under a roof, and the horizon lights no solid" {
+  dusk = Lighting { sky: Sky { horizon: [1.0, 0.0, 0.0], zenith: [0.0, 0.0, 1.0] }, lamps: [] }
+  roof = solids.Bar { from: [-9.0, 2.0, 0.0], to: [9.0, 2.0, 0.0], width: 18.0, depth: 0.1 }
+  under = dusk.seen(space.up, down, Obstacles(ground() + Solid.beam(roof).shapes()))
+  expect under.light == vec(0.0, 0.0, reflectance)
 }
 
 test "the sky and each lamp add their own light" {
