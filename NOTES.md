@@ -29,7 +29,7 @@ None.
 
 ### Surfaces
 - A spark or a camera that's within about 0.01 mm of a surface is on it. A spark is moved that far to clear it, and so is a camera whose aperture is under 0.00002 mm. A wider lens is moved no more than a thousandth of its radius, which is enough if it lies flat on the surface.
-- A spark starts 0.1 mm along its aim, unless that would bury it, and then it starts where it was born. This goes spark by spark, so a source whose `radius` reaches into a solid loses only the sparks that are born inside. It also lets a spark start past a sliver that its source lies on, such as a needle's tip or the last 0.1 mm of an edge, without striking it.
+- A spark starts 0.1 mm along its aim, unless that would bury it, and then it starts where it was born. This goes spark by spark, so a source whose `radius` reaches into a solid loses only the sparks that are born inside. That 0.1 mm can also carry a spark out of a solid that it's born just inside, or past a sliver that its source lies on, such as a needle's tip, without striking it.
 
 ### Light
 - A spark isn't seen in a millisecond in which it's ever less than a centimeter in front of the lens.
