@@ -154,7 +154,8 @@ fn bounds_of(shape: Shape) -> Bounds {
       Bounds.around(block.center, reach)
     }
     :cone(cone) => {
-      disk = cone.axis.map(part => max(1.0 - part * part, 0.0).sqrt())
+      Vec { x, y, z } = cone.axis
+      disk = vec(rim_reach(x, y, z), rim_reach(y, x, z), rim_reach(z, x, y))
       tip = cone.base + cone.axis * cone.length
       enclosing([
         Bounds.around(cone.base, disk * cone.base_radius),
@@ -162,6 +163,14 @@ fn bounds_of(shape: Shape) -> Bounds {
       ])
     }
   }
+}
+
+// Returns how far a rim of radius 1 reaches along one of the world's axes, given its own axis's
+// parts along that one and the other two. If the axes are all but the same, the subtraction rounds
+// the lean away, and a wide rim would stick out of its box by more than `slack`.
+fn rim_reach(along: F64, one: F64, other: F64) -> F64 {
+  squared = 1.0 - along * along
+  if squared > 1e-10 { squared.sqrt() } else { one.hypot(other) }
 }
 
 fn enclosing(parts: [Bounds]) -> Bounds {

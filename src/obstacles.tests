@@ -69,6 +69,25 @@ test "the thinnest solids block a line from across the largest scene" {
   for seed in 0..20 { expect_to_block(solid, u32(seed)) }
 }
 
+test "the widest cone's box holds its rim, however little it leans from an axis" {
+  axes = [vec(1.0, 0.0, 0.0), space.up, vec(0.0, 0.0, 1.0)]
+  axis = each(0..3)
+  (along, aside) = (axes[axis], axes[(axis + each(1, 2)) % 3])
+  for power in 0..=120 {
+    lean = (0.8).powi(power)
+    cone = shapes.Cone {
+      base: space.zero,
+      axis: (along + aside * lean).normalize_or_zero(),
+      length: 1.0,
+      base_radius: 10_000.0,
+      tip_radius: 0.0,
+    }
+
+    rim = (aside - along * lean).normalize_or_zero() * 10_000.0
+    expect Obstacles([:cone(cone)]).near(Segment { from: rim, to: rim }, 0.0).size == 1
+  }
+}
+
 test "distant shapes are left out" {
   row = List.filled_by(9, i => Shape.ball(shapes.Ball {
     center: vec(F64(i), 0.0, 0.0),

@@ -62,7 +62,7 @@ test "a spark that starts in a corner, a groove or a joint isn't lost" (seed: u3
   expect_a_whole_life(first_spark(space.zero, vec(1.0, 0.0, 0.0), 10.0, seed), parts)
 }
 
-test "a spark that starts on any surface, aimed into it, isn't lost" (solid: Solid, seed: u32) {
+fn expect_to_strike(solid: Solid, seed: u32) {
   var rng = random.new(seed)
   for shape in solid.shapes() {
     (at, normal) = point_on(solid, [shape], heading_at(solid, edit rng), edit rng)
@@ -78,6 +78,18 @@ test "a spark that starts on any surface, aimed into it, isn't lost" (solid: Sol
       expect (steps[0].path.from - at).length() < 1.1e-5
     }
   }
+}
+
+test "a spark that starts on any surface, aimed into it, isn't lost" (solid: Solid, seed: u32) {
+  expect_to_strike(solid, seed)
+}
+
+test "nor is one under a vast cone that leans by a hair" {
+  to: Point = [-0.000001, 2585.0, 1e-9]
+  expect_to_strike(
+    :pole(solids.Pole { from: [0.0, 0.0, 0.0], to, radius: 5000.0, tip_radius: 0.0 }),
+    0,
+  )
 }
 
 test "a spark bounces off the slope that it's born on or just over" (seed: u32, at: Point) {
